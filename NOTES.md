@@ -1,0 +1,22 @@
+# Notes
+
+## Open questions
+1. **Should a visit that's entered late be refused if it overfills a later window?** SPEC.md wants
+   at most the limit in *any* thirty days, but allows a visit on day d *exactly when* days d−29
+   through d have room. These differ once visits are entered out of order: with a limit of 1 and a
+   visit on March 10, a visit on March 5 is still allowed. We follow the exact rule. A late entry is
+   food that was already handed out, and leaving it out would let the household have more later.
+2. **Is a second visit to the same pantry on the same day a new visit?** SPEC.md says no for a
+   merge, and is silent otherwise. We say no everywhere, so that a count doesn't depend on whether
+   a merge happened, and a double click costs a household nothing. The volunteer is told that the
+   visit is already recorded.
+
+## Rules that must always hold
+1. A visit on day d is allowed exactly when the household's visits on days d−29 through d, counting
+   this one, don't exceed the limit. Visits to every pantry count, and so do both boundary days.
+2. If visits are entered in date order, no household gets more than the limit in any thirty days.
+   Only a merge can reveal that it did.
+3. A refused or repeated entry costs a household nothing, and nor does another household's visit.
+4. A merge loses no visit and invents none, and counts a same-day visit at the same pantry once.
+5. Merged records stay one household, whichever of their details or tokens is used afterward.
+6. No name, address or derived key leaves the package.
