@@ -1,0 +1,40 @@
+// One household's visits, and how they're counted.
+
+import time { Date }
+
+// The coalition gives each of its pantries a number.
+pub type PantryId = distinct Int
+
+// A visit is nothing more than a day and a pantry, so two entries that agree on both are one visit.
+pub data Visit { date: Date, pantry: PantryId }
+
+const window_days = 30
+
+pub type History { pub readonly visits: List<Visit> = [] }
+  claim has_no_repeats(@visits)
+
+pub fn History.new() -> History { History {} }
+
+// Adds a visit, unless it's already there.
+pub fn History.add(edit self, visit: Visit) {
+  claim @visits == if (old @visits).has(visit) { old @visits } else { old @visits + [visit] }
+
+  if not @visits.has(visit) { @visits.push(visit) }
+}
+
+// Counts the visits in the thirty days that end with `last`.
+pub fn count_in_window(visits: [Visit], last: Date) -> Size {
+  claim result == visits.count(visit => is_in_window(visit.date, last))
+
+  end = last.day_number()
+  visits.count(visit => end - window_days < visit.date.day_number() <= end)
+}
+
+// Whether a date is one of the days d−29 through d, where d is `last`.
+pub spec fn is_in_window(date: Date, last: Date) -> Bool {
+  0 <= time.days_between(date, last) <= 29
+}
+
+pub spec fn has_no_repeats(visits: [Visit]) -> Bool {
+  every visit in visits { visits.count_of(visit) == 1 }
+}
