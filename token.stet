@@ -1,0 +1,44 @@
+// Tokens, which stand for households without saying who they are.
+
+import siphash
+import ./details
+
+// Code outside this module can't open, print, compare or encode what's inside.
+pub sealed Opaque
+
+pub type Token = Opaque<Contents>
+
+// The key that's derived from a household's details. It must never leave the package.
+pub type HouseholdId = distinct u64
+
+pub type Contents { household: HouseholdId, key_fingerprint: u64 }
+
+// Makes tokens under the coalition's secret key.
+pub type Issuer { key: Opaque<[u8; 16]>, key_fingerprint: Opaque<u64> }
+
+pub data BlankName {}
+
+BlankName is Shown {
+  fn text(self) -> Text { "a household's name can't be blank" }
+}
+
+pub fn Issuer.new(key: [u8; 16]) -> Issuer {
+  // No household's standard form is empty, so this isn't the hash of anyone's details.
+  Issuer { key: Opaque(key), key_fingerprint: Opaque(siphash.siphash(key, [])) }
+}
+
+pub fn Issuer.issue(self, name: Str, address: Str) -> Token fails BlankName {
+  claim if succeeds { @accepts(result) }
+
+  standard = details.standard_form(name, address) else fail BlankName {}
+  household = HouseholdId(siphash.siphash(reveal @key, standard))
+  Opaque(Contents { household, key_fingerprint: reveal @key_fingerprint })
+}
+
+// Whether a token was made under this key.
+pub fn Issuer.accepts(self, token: Token) -> Bool {
+  reveal token.key_fingerprint == reveal @key_fingerprint
+}
+
+// This isn't a method, because the package's users could call a method on their tokens.
+pub fn household_id(token: Token) -> HouseholdId { reveal token.household }
