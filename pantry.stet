@@ -4,3 +4,106 @@
 pub module
 
 must be proved
+must only panic explicitly
+
+import time { Date }
+import ./history { count_in_window, is_in_window }
+import ./households { Households }
+import ./token as tokens { Issuer, household_id }
+
+// Stands for a household. It can be copied and passed around, but not opened, printed or compared.
+pub type Token = tokens.Token
+
+pub type BlankName = tokens.BlankName
+pub type PantryId = history.PantryId
+pub type Visit = history.Visit
+
+// The most visits that a household may make in thirty days.
+pub type Limit = Int where it >= 0
+
+// Only `recorded` adds a visit. `already_recorded` means that the household has been to this pantry
+// on this day.
+pub type Outcome = recorded | already_recorded | over_limit
+
+// The seal keeps the households' derived keys out of debugging output.
+sealed Private
+
+// The visits to all of a coalition's pantries. Its methods require tokens that were made under its
+// key, since any other would look like a household that has never visited.
+pub type Coalition { pub readonly limit: Limit, issuer: Issuer, households: Private<Households> }
+
+// The key has to be random and secret, since whoever has it can test guesses at who a household is.
+pub fn Coalition.new(key: [u8; 16], limit: Limit) -> Coalition {
+  claim result.limit == limit
+  claim every token: Token {
+    if result.accepts(token) { result.visits(token).is_empty() }
+  }
+
+  Coalition { limit, issuer: Issuer.new(key), households: Private(Households.new()) }
+}
+
+// Returns a household's token. Case, spacing, periods and commas don't matter, and the address may
+// be blank. The details aren't kept.
+pub fn Coalition.token(self, name: Str, address: Str) -> Token fails BlankName {
+  claim if succeeds { @accepts(result) }
+
+  @issuer.issue(name, address)
+}
+
+// Whether a token was made under this coalition's key.
+pub fn Coalition.accepts(self, token: Token) -> Bool { @issuer.accepts(token) }
+
+pub fn Coalition.is_same_household(self, one: Token, other: Token) -> Bool {
+  require @accepts(one) and @accepts(other)
+
+  household_id(one) == household_id(other)
+}
+
+// Returns all of a household's recorded visits, in no particular order.
+pub fn Coalition.visits(self, token: Token) -> [Visit] {
+  require @accepts(token)
+  claim history.has_no_repeats(result)
+
+  (reveal @households).visits(household_id(token))
+}
+
+// Whether one more visit would keep the household within the limit, in the thirty days that end
+// with `date`.
+pub fn Coalition.is_allowed(self, token: Token, date: Date) -> Bool {
+  require @accepts(token)
+  claim result == (@visits(token).count(visit => is_in_window(visit.date, date)) + 1 <= @limit)
+
+  count_in_window(@visits(token), date) < @limit
+}
+
+// Records a visit if it's allowed. It makes the check itself, because another pantry may have
+// recorded a visit since the caller asked `is_allowed`.
+pub fn Coalition.record(edit self, token: Token, pantry: PantryId, date: Date) -> Outcome {
+  require @accepts(token)
+
+  spec entry = Visit { date, pantry }
+  spec before = (old self).visits(token)
+
+  claim (result == :already_recorded) == before.has(entry)
+  claim (result == :recorded) == (not before.has(entry) and (old self).is_allowed(token, date))
+
+  // The visit is added to this household, and to no other.
+  claim every other: Token {
+    if @accepts(other) {
+      @visits(other)
+        == if result == :recorded and @is_same_household(other, token) {
+          before + [entry]
+        } else {
+          (old self).visits(other)
+        }
+    }
+  }
+
+  claim @limit == old @limit and identical(@issuer, old @issuer)
+
+  visit = Visit { date, pantry }
+  if @visits(token).has(visit) { return :already_recorded }
+  if not @is_allowed(token, date) { return :over_limit }
+  (reveal @households).add(household_id(token), visit)
+  :recorded
+}

@@ -3,15 +3,14 @@
 import siphash
 import ./details
 
-// Code outside this module can't open, print, compare or encode what's inside.
-pub sealed Opaque
+// Code outside this module can't open, print, compare or encode what's inside. It lists no port
+// that it may cross, since a host in another language could look inside.
+sealed Opaque
 
-pub type Token = Opaque<Contents>
+pub type Token { household: Opaque<HouseholdId>, key_fingerprint: Opaque<u64> }
 
 // The key that's derived from a household's details. It must never leave the package.
 pub type HouseholdId = distinct u64
-
-pub type Contents { household: HouseholdId, key_fingerprint: u64 }
 
 // Makes tokens under the coalition's secret key.
 pub type Issuer { key: Opaque<[u8; 16]>, key_fingerprint: Opaque<u64> }
@@ -32,7 +31,7 @@ pub fn Issuer.issue(self, name: Str, address: Str) -> Token fails BlankName {
 
   standard = details.standard_form(name, address) else fail BlankName {}
   household = HouseholdId(siphash.siphash(reveal @key, standard))
-  Opaque(Contents { household, key_fingerprint: reveal @key_fingerprint })
+  Token { household: Opaque(household), key_fingerprint: @key_fingerprint }
 }
 
 // Whether a token was made under this key.

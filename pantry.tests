@@ -1,0 +1,90 @@
+import sim
+import tasks
+import ./helpers { date, key, north, other_key, south }
+
+test "the limit counts visits to every pantry, and both boundary days" {
+  var coalition = Coalition.new(key, 2)
+  ann = coalition.token("Ann Lee", "12 Elm St")
+  expect coalition.record(ann, north, date("2027-01-01")) == :recorded
+  expect coalition.record(ann, south, date("2027-01-30")) == :recorded
+  expect not coalition.is_allowed(ann, date("2027-01-30"))
+  expect coalition.record(ann, north, date("2027-01-30")) == :over_limit
+  expect coalition.is_allowed(ann, date("2027-01-31"))
+  expect coalition.record(ann, north, date("2027-01-31")) == :recorded
+  expect coalition.visits(ann).size == 3
+}
+
+test "a household is known however its details are typed, and its neighbor isn't affected" {
+  var coalition = Coalition.new(key, 1)
+  today = date("2027-01-07")
+  expect coalition.record(coalition.token("Ann Lee", "12 Elm St"), north, today) == :recorded
+  expect not coalition.is_allowed(coalition.token("ANN LEE ", "12 Elm St."), today)
+  expect coalition.is_allowed(coalition.token("Bo Diaz", "12 Elm St"), today)
+}
+
+test "entering a visit twice counts it once, whether or not it reached the limit" {
+  var coalition = Coalition.new(key, each(1, 2))
+  ann = coalition.token("Ann Lee", "12 Elm St")
+  expect coalition.record(ann, north, date("2027-01-07")) == :recorded
+  expect coalition.record(ann, north, date("2027-01-07")) == :already_recorded
+  expect coalition.visits(ann).size == 1
+}
+
+test "a limit of 0 allows nothing" {
+  var coalition = Coalition.new(key, 0)
+  ann = coalition.token("Ann Lee", "12 Elm St")
+  expect coalition.record(ann, north, date("2027-01-07")) == :over_limit
+}
+
+// This is the first open question in NOTES.md.
+test "a late entry is judged by its own thirty days, and then counts against later visits" {
+  var coalition = Coalition.new(key, 1)
+  ann = coalition.token("Ann Lee", "12 Elm St")
+  expect coalition.record(ann, north, date("2027-03-10")) == :recorded
+  expect coalition.record(ann, north, date("2027-03-05")) == :recorded
+  expect coalition.record(ann, north, date("2027-03-06")) == :over_limit
+}
+
+test "a visit that's dated far in the future doesn't block today's" {
+  var coalition = Coalition.new(key, 1)
+  ann = coalition.token("Ann Lee", "12 Elm St")
+  expect coalition.record(ann, north, date("9999-12-31")) == :recorded
+  expect coalition.record(ann, north, date("2027-01-07")) == :recorded
+}
+
+test "another coalition's token doesn't pass for a new household" {
+  coalition = Coalition.new(key, 1)
+  stranger = Coalition.new(other_key, 1).token("Ann Lee", "12 Elm St")
+  expect not coalition.accepts(stranger)
+
+  sim.allow_panics(1)
+  expect tasks.isolated(
+    () => coalition.is_allowed(stranger, date("2027-01-07"))
+  ) fails tasks.StopReport { .. }
+}
+
+// A token can't cross a port, so a coalition that tasks share is asked by a household's details.
+type SharedCoalition { coalition: Coalition }
+
+shared port Desk = SharedCoalition { is_allowed, record }
+
+fn SharedCoalition.is_allowed(self, name: Str, day: Date) -> Bool fails BlankName {
+  @coalition.is_allowed(@coalition.token(name, ""), day)
+}
+
+fn SharedCoalition.record(edit self, name: Str, pantry: PantryId, day: Date) -> Outcome
+    fails BlankName {
+  @coalition.record(@coalition.token(name, ""), pantry, day)
+}
+
+test "when several pantries are told yes at once, only one gets the last visit"
+    with Desk = SharedCoalition { coalition: Coalition.new(key, 1) } {
+  today = date("2027-01-07")
+  outcomes = tasks.map_index(4, number => {
+    expect Desk.is_allowed("Ann Lee", today)
+    _ = tasks.sleep(1s)
+    Desk.record("Ann Lee", PantryId(number), today)
+  })
+
+  expect outcomes.count(outcome => outcome == :recorded) == 1
+}
