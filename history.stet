@@ -22,6 +22,15 @@ pub fn History.add(edit self, visit: Visit) {
   if not @visits.has(visit) { @visits.push(visit) }
 }
 
+// Adds the visits that aren't already there.
+pub fn History.add_all(edit self, others: [Visit]) {
+  claim every visit: Visit {
+    @visits.has(visit) == ((old @visits).has(visit) or others.has(visit))
+  }
+
+  for visit in others { @add(visit) }
+}
+
 // Counts the visits in the thirty days that end with `last`.
 pub fn count_in_window(visits: [Visit], last: Date) -> Size {
   claim result == visits.count(visit => is_in_window(visit.date, last))

@@ -53,10 +53,12 @@ pub fn Coalition.token(self, name: Str, address: Str) -> Token fails BlankName {
 // Whether a token was made under this coalition's key.
 pub fn Coalition.accepts(self, token: Token) -> Bool { @issuer.accepts(token) }
 
+// Whether two tokens come from the same details, or from records that have been merged.
 pub fn Coalition.is_same_household(self, one: Token, other: Token) -> Bool {
   require @accepts(one) and @accepts(other)
 
-  household_id(one) == household_id(other)
+  all = reveal @households
+  all.record_id(household_id(one)) == all.record_id(household_id(other))
 }
 
 // Returns all of a household's recorded visits, in no particular order.
@@ -99,6 +101,12 @@ pub fn Coalition.record(edit self, token: Token, pantry: PantryId, date: Date) -
     }
   }
 
+  claim every one: Token, other: Token {
+    if @accepts(one) and @accepts(other) {
+      @is_same_household(one, other) == (old self).is_same_household(one, other)
+    }
+  }
+
   claim @limit == old @limit and identical(@issuer, old @issuer)
 
   visit = Visit { date, pantry }
@@ -106,4 +114,45 @@ pub fn Coalition.record(edit self, token: Token, pantry: PantryId, date: Date) -
   if not @is_allowed(token, date) { return :over_limit }
   (reveal @households).add(household_id(token), visit)
   :recorded
+}
+
+// Makes two records one household, whose history is the union of theirs. The tokens and details of
+// both keep working. The union may be over the limit, and a merge can't be undone.
+pub fn Coalition.merge(edit self, one: Token, other: Token) {
+  require @accepts(one) and @accepts(other)
+
+  // Every token of either record gets the union, in which `visits` claims that nothing is repeated.
+  // Other households are left alone.
+  claim every token: Token {
+    if @accepts(token) {
+      if (old self).is_either(token, one, other) {
+        is_union(@visits(token), (old self).visits(one), (old self).visits(other))
+      } else {
+        @visits(token) == (old self).visits(token)
+      }
+    }
+  }
+
+  // These two households become one, and no others are joined or split.
+  claim every a: Token, b: Token {
+    if @accepts(a) and @accepts(b) {
+      @is_same_household(a, b)
+        == ((old self).is_same_household(a, b)
+          or ((old self).is_either(a, one, other) and (old self).is_either(b, one, other)))
+    }
+  }
+
+  claim @limit == old @limit and identical(@issuer, old @issuer)
+
+  (reveal @households).merge(household_id(one), household_id(other))
+}
+
+spec fn Coalition.is_either(self, token: Token, one: Token, other: Token) -> Bool {
+  require @accepts(token) and @accepts(one) and @accepts(other)
+
+  @is_same_household(token, one) or @is_same_household(token, other)
+}
+
+spec fn is_union(all: [Visit], first: [Visit], second: [Visit]) -> Bool {
+  every visit: Visit { all.has(visit) == (first.has(visit) or second.has(visit)) }
 }
