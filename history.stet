@@ -44,6 +44,4 @@ pub spec fn is_in_window(date: Date, last: Date) -> Bool {
   0 <= time.days_between(date, last) <= 29
 }
 
-pub spec fn has_no_repeats(visits: [Visit]) -> Bool {
-  every visit in visits { visits.count_of(visit) == 1 }
-}
+pub spec fn has_no_repeats(visits: [Visit]) -> Bool { visits.all_distinct(visit => visit) }

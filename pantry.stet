@@ -56,6 +56,7 @@ pub fn Coalition.accepts(self, token: Token) -> Bool { @issuer.accepts(token) }
 // Whether two tokens come from the same details, or from records that have been merged.
 pub fn Coalition.is_same_household(self, one: Token, other: Token) -> Bool {
   require @accepts(one) and @accepts(other)
+  claim if result { @visits(one) == @visits(other) }
 
   all = reveal @households
   all.record_id(household_id(one)) == all.record_id(household_id(other))

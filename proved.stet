@@ -1,0 +1,62 @@
+// Harms that must never happen, stated from the side of the pantries and the households. This file
+// is only here for its proofs, and the package's users can't import it.
+
+must be proved
+
+import time { Date }
+import ./history { has_no_repeats, is_in_window }
+import ./pantry { Coalition, PantryId, Token, Visit }
+
+pub data Entry { token: Token, pantry: PantryId, date: Date }
+
+// Whether no run of thirty days, starting on any day, has more than `limit` of these visits.
+spec fn is_within_limit(visits: [Visit], limit: Int) -> Bool {
+  every first: Int {
+    visits.count(visit => first <= visit.date.day_number() < first + 30) <= limit
+  }
+}
+
+// A household that's within the limit stays within it, unless a visit is entered after a later one.
+pub fn record_in_order(edit coalition: Coalition, entry: Entry) {
+  require coalition.accepts(entry.token)
+
+  spec before = (old coalition).visits(entry.token)
+
+  claim if is_within_limit(before, coalition.limit)
+      and before.all(visit => visit.date <= entry.date) {
+    is_within_limit(coalition.visits(entry.token), coalition.limit)
+  }
+
+  _ = coalition.record(entry.token, entry.pantry, entry.date)
+}
+
+// A merge never wins a household a visit that either of its records would have been refused.
+pub fn merge_then_ask(edit coalition: Coalition, one: Token, other: Token, date: Date) -> Bool {
+  require coalition.accepts(one) and coalition.accepts(other)
+  claim if result {
+    (old coalition).is_allowed(one, date) and (old coalition).is_allowed(other, date)
+  }
+
+  spec first = coalition.visits(one)
+  spec second = coalition.visits(other)
+  coalition.merge(one, other)
+  proof subset_counts_no_more(first, coalition.visits(one), date)
+  proof subset_counts_no_more(second, coalition.visits(one), date)
+  coalition.is_allowed(one, date)
+}
+
+// A household that has stayed away for the last thirty days is never turned away.
+pub proof fn old_visits_expire(coalition: Coalition, token: Token, today: Date) {
+  require coalition.accepts(token) and coalition.limit >= 1
+  require every visit in coalition.visits(token) { time.days_between(visit.date, today) >= 30 }
+  claim coalition.is_allowed(token, today)
+}
+
+proof fn subset_counts_no_more(some_visits: [Visit], all: [Visit], last: Date) {
+  require has_no_repeats(some_visits) and every visit in some_visits { all.has(visit) }
+  claim some_visits.count(visit => is_in_window(visit.date, last))
+    <= all.count(visit => is_in_window(visit.date, last))
+
+  counted = some_visits.filter(visit => is_in_window(visit.date, last))
+  pigeonhole(counted, visit => visit, all.filter(visit => is_in_window(visit.date, last)))
+}
