@@ -1,0 +1,65 @@
+// Compares the package with a plain ledger that's written from SPEC.md's words.
+
+import pantry { Coalition, Outcome, PantryId }
+import time { Date }
+
+// Few records, pantries and days, so that steps often overlap. A day's number is made of whole
+// fortnights and a few days more, which often puts two visits 29 or 30 days apart.
+type Record = Int where 0 <= it < 4
+type Place = Int where 0 <= it < 2
+type Fortnights = Int where 0 <= it < 5
+type ExtraDays = Int where 0 <= it < 3
+type SmallLimit = Int where 0 <= it <= 3
+
+type Step = visit(Record, Place, Fortnights, ExtraDays) | merge(Record, Record)
+
+// A merge only relabels records here, and repeats are dropped whenever the ledger is read.
+type Ledger { labels: List<Int> = [0, 1, 2, 3], rows: List<(Int, Int, Int)> = [] }
+
+fn Ledger.days_and_places(self, record: Int) -> Set<(Int, Int)> {
+  own = @rows.filter(row => @labels[row.0] == @labels[record])
+  Set.of(own.map(row => (row.1, row.2)))
+}
+
+fn Ledger.has_room(self, record: Int, day: Int, limit: Int) -> Bool {
+  @days_and_places(record).count(seen => day - 29 <= seen.0 <= day) + 1 <= limit
+}
+
+fn date_of(day: Int) -> Date {
+  Date { year: 2027, month: 12, day: 20 }.plus_days(day) else panic("that's in 2027 or 2028")
+}
+
+test "it agrees with a plain ledger" (limit: SmallLimit, steps: List<Step>) {
+  var coalition = Coalition.new([9; 16], limit), ledger = Ledger {}
+  tokens = List.filled_by(4, record => coalition.token("Household {record}", "1 Main St"))
+  for step in steps {
+    match step {
+      :visit(record, place, fortnights, extra_days) => {
+        day = fortnights * 14 + extra_days
+        has_room = ledger.has_room(record, day, limit)
+        expected: Outcome = if ledger.days_and_places(record).has((day, place)) {
+          :already_recorded
+        } else if has_room {
+          :recorded
+        } else {
+          :over_limit
+        }
+
+        expect coalition.is_allowed(tokens[record], date_of(day)) == has_room
+        expect coalition.record(tokens[record], PantryId(place), date_of(day)) == expected
+        if expected == :recorded { ledger.rows.push((record, day, place)) }
+      }
+      :merge(one, other) => {
+        coalition.merge(tokens[one], tokens[other])
+        (kept, retired) = (ledger.labels[one], ledger.labels[other])
+        ledger.labels = ledger.labels.map(label => if label == retired { kept } else { label })
+      }
+    }
+
+    for record, token in tokens {
+      found = coalition.visits(token)
+        .map(visit => (time.days_between(date_of(0), visit.date), Int(visit.pantry)))
+      expect found.sorted() == ledger.days_and_places(record).keys().sorted()
+    }
+  }
+}
