@@ -10,12 +10,16 @@
    merge, and is silent otherwise. We say no everywhere, so that a count doesn't depend on whether
    a merge happened, and a double click costs a household nothing. The volunteer is told that the
    visit is already recorded.
+3. **May visits be stored outside the package, if they're encrypted?** SPEC.md says nothing of
+   restarts, and lets no derived key leave. But a limit that's forgotten at each restart is no limit,
+   so `save` returns the records encrypted under the coalition's key. Only someone with that key
+   could read them, and they could derive the same keys anyway.
 
 ## Rules that must always hold
 1. A visit on day d is allowed exactly when the household's visits on days d−29 through d, counting
    this one, don't exceed the limit. Visits to every pantry count, and so do both boundary days.
 2. If visits are entered in date order, no household gets more than the limit in any thirty days.
-   Only a merge can reveal that it did.
+   The exception is a household that had two records, whose merged history may be over it.
 3. A refused or repeated entry costs a household nothing, and nor does another household's visit.
 4. A merge loses no visit and invents none, and counts a same-day visit at the same pantry once.
 5. Merged records stay one household, whichever of their details or tokens is used afterward.

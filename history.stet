@@ -1,5 +1,6 @@
 // One household's visits, and how they're counted.
 
+import bytes { Bytes }
 import time { Date }
 
 // The coalition gives each of its pantries a number.
@@ -11,7 +12,10 @@ pub data Visit { date: Date, pantry: PantryId }
 const window_days = 30
 
 pub type History { pub readonly visits: List<Visit> = [] }
+  // allow(slow-guard): a household makes hundreds of visits, and only our own saves are read
   claim has_no_repeats(@visits)
+
+pub History is Bytes
 
 pub fn History.new() -> History { History {} }
 
@@ -44,4 +48,9 @@ pub spec fn is_in_window(date: Date, last: Date) -> Bool {
   0 <= time.days_between(date, last) <= 29
 }
 
-pub spec fn has_no_repeats(visits: [Visit]) -> Bool { visits.all_distinct(visit => visit) }
+// This is written out because a reader of saved bytes has to run it, and can't run `all_distinct`.
+pub spec fn has_no_repeats(visits: [Visit]) -> Bool {
+  every i in 0..visits.size {
+    every j in 0..i { visits[i] != visits[j] }
+  }
+}

@@ -1,5 +1,6 @@
 // Every household's history, and which records have been merged.
 
+import bytes { Bytes }
 import ./history { History, Visit }
 import ./token { HouseholdId }
 
@@ -9,6 +10,8 @@ pub type Households {
 }
   // There are no chains of merges, so one lookup finds a household's record.
   claim every _, kept in @merged_into { not @merged_into.has(kept) }
+
+pub Households is Bytes
 
 pub fn Households.new() -> Households { Households { histories: Map(), merged_into: Map() } }
 

@@ -6,7 +6,9 @@ pub module
 must be proved
 must only panic explicitly
 
+import bytes
 import time { Date }
+import ./cipher
 import ./history { count_in_window, is_in_window }
 import ./households { Households }
 import ./token as tokens { Issuer, household_id }
@@ -25,12 +27,28 @@ pub type Limit = Int where it >= 0
 // on this day.
 pub type Outcome = recorded | already_recorded | over_limit
 
-// The seal keeps the households' derived keys out of debugging output.
+pub type RestoreError = wrong_key_or_damaged | unknown_format
+
+RestoreError is Shown {
+  fn text(self) -> Text {
+    match self {
+      :wrong_key_or_damaged => "the saved visits are damaged, or were saved under another key"
+      :unknown_format => "the visits were saved in a format that this version can't read"
+    }
+  }
+}
+
+// The seal keeps the secret key and the households' derived keys out of debugging output.
 sealed Private
 
 // The visits to all of a coalition's pantries. Its methods require tokens that were made under its
 // key, since any other would look like a household that has never visited.
-pub type Coalition { pub readonly limit: Limit, issuer: Issuer, households: Private<Households> }
+pub type Coalition {
+  pub readonly limit: Limit,
+  key: Private<[u8; 16]>,
+  issuer: Issuer,
+  households: Private<Households>,
+}
 
 // The key has to be random and secret, since whoever has it can test guesses at who a household is.
 pub fn Coalition.new(key: [u8; 16], limit: Limit) -> Coalition {
@@ -39,7 +57,11 @@ pub fn Coalition.new(key: [u8; 16], limit: Limit) -> Coalition {
     if result.accepts(token) { result.visits(token).is_empty() }
   }
 
-  Coalition { limit, issuer: Issuer.new(key), households: Private(Households.new()) }
+  Coalition.of(key, limit, Households.new())
+}
+
+fn Coalition.of(key: [u8; 16], limit: Limit, take known: Households) -> Coalition {
+  Coalition { limit, key: Private(key), issuer: Issuer.new(key), households: Private(known) }
 }
 
 // Returns a household's token. Case, spacing, periods and commas don't matter, and the address may
@@ -146,6 +168,18 @@ pub fn Coalition.merge(edit self, one: Token, other: Token) {
   claim @limit == old @limit and identical(@issuer, old @issuer)
 
   (reveal @households).merge(household_id(one), household_id(other))
+}
+
+// Returns every visit and merge, encrypted under the coalition's key, for the caller to store.
+pub fn Coalition.save(self) -> List<u8> {
+  cipher.encrypt(reveal @key, bytes.encode(reveal @households))
+}
+
+// Reads what `save` returned. The limit isn't saved, so this is also how to change it.
+pub fn Coalition.restore(key: [u8; 16], limit: Limit, saved: [u8]) -> Coalition fails RestoreError {
+  plain = cipher.decrypt(key, saved) else fail RestoreError.wrong_key_or_damaged
+  known = bytes.try_decode<Households>(plain) else fail RestoreError.unknown_format
+  Coalition.of(key, limit, known)
 }
 
 spec fn Coalition.is_either(self, token: Token, one: Token, other: Token) -> Bool {

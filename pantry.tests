@@ -105,6 +105,36 @@ test "merges add up, in any order, and repeating one changes nothing" {
   expect not coalition.is_same_household(records[0], coalition.token("e", ""))
 }
 
+fn coalition_with_a_merge() -> Coalition {
+  var coalition = Coalition.new(key, 1)
+  ann = coalition.token("Ann Lee", "12 Elm St")
+  coalition.merge(ann, coalition.token("Annie Lee", "12 Elm St"))
+  _ = coalition.record(ann, north, date("2027-01-07"))
+  coalition
+}
+
+test "visits and merges survive a restart, at which the limit may change" {
+  limit = each(1, 2)
+  restored = Coalition.restore(key, limit, coalition_with_a_merge().save())
+  annie = restored.token("Annie Lee", "12 Elm St")
+  expect restored.visits(annie) == [Visit { date: date("2027-01-07"), pantry: north }]
+  expect restored.is_allowed(annie, date("2027-01-08")) == (limit == 2)
+}
+
+test "a save doesn't show a derived key" {
+  coalition = coalition_with_a_merge()
+  derived = u64(household_id(coalition.token(each("Ann Lee", "Annie Lee"), "12 Elm St")))
+  expect bytes.encode(reveal coalition.households).contains(derived.le_bytes())
+  expect not coalition.save().contains(derived.le_bytes())
+}
+
+test "a save that can't be read is refused, and isn't taken for an empty one" {
+  saved = coalition_with_a_merge().save()
+  expect Coalition.restore(other_key, 1, saved) fails :wrong_key_or_damaged
+  expect Coalition.restore(key, 1, saved[..each(0, saved.size - 1)]) fails :wrong_key_or_damaged
+  expect Coalition.restore(key, 1, cipher.encrypt(key, "something else")) fails :unknown_format
+}
+
 // A token can't cross a port, so a coalition that tasks share is asked by a household's details.
 type SharedCoalition { coalition: Coalition }
 

@@ -11,7 +11,7 @@ type Fortnights = Int where 0 <= it < 5
 type ExtraDays = Int where 0 <= it < 3
 type SmallLimit = Int where 0 <= it <= 3
 
-type Step = visit(Record, Place, Fortnights, ExtraDays) | merge(Record, Record)
+type Step = visit(Record, Place, Fortnights, ExtraDays) | merge(Record, Record) | restart
 
 // A merge only relabels records here, and repeats are dropped whenever the ledger is read.
 type Ledger { labels: List<Int> = [0, 1, 2, 3], rows: List<(Int, Int, Int)> = [] }
@@ -49,6 +49,7 @@ test "it agrees with a plain ledger" (limit: SmallLimit, steps: List<Step>) {
         expect coalition.record(tokens[record], PantryId(place), date_of(day)) == expected
         if expected == :recorded { ledger.rows.push((record, day, place)) }
       }
+      :restart => coalition = Coalition.restore([9; 16], limit, coalition.save())
       :merge(one, other) => {
         coalition.merge(tokens[one], tokens[other])
         (kept, retired) = (ledger.labels[one], ledger.labels[other])
