@@ -1,0 +1,59 @@
+// Runs a large city's year through the package, and one household's daily visits for thirty years.
+
+import pantry { Coalition, PantryId }
+import time { Date }
+
+const key: [u8; 16] = [9; 16]
+const household_count = 100_000
+
+fn day(number: Int) -> Date {
+  Date { year: 2027, month: 1, day: 1 }.plus_days(number) else panic("that's before the year 9999")
+}
+
+fn confirm(holds: Bool, what: Str) {
+  if not holds { panic("expected that {what}") }
+}
+
+fn run_city() {
+  var coalition = Coalition.new(key, 2)
+  tokens = List.filled_by(household_count, n => coalition.token("Household {n}", "{n} Main St"))
+
+  // Everyone comes every ten days, so every third try is refused.
+  for round in 0..36 {
+    for n, token in tokens {
+      outcome = coalition.record(token, PantryId(n % 3), day(round * 10))
+      confirm((outcome == :recorded) == (round % 3 != 2), "two tries in three are recorded")
+    }
+  }
+
+  // Records 0 and 3 go to the same pantry, and records 5 and 6 don't.
+  for n in 0..household_count by 20 {
+    coalition.merge(tokens[n], tokens[n + 3])
+    coalition.merge(tokens[n + 5], tokens[n + 6])
+  }
+
+  restored = Coalition.restore(key, 2, coalition.save())
+  for n, token in tokens {
+    expected = if n % 20 is 5 | 6 { 48 } else { 24 }
+    confirm(restored.visits(token).size == expected, "each household has its own visits")
+  }
+}
+
+fn run_long_history() {
+  var coalition = Coalition.new(key, 30)
+  ann = coalition.token("Ann Lee", "")
+  annie = coalition.token("Annie Lee", "")
+  for number in 0..11_000 {
+    _ = coalition.record(ann, PantryId(0), day(number))
+    _ = coalition.record(annie, PantryId(number % 2), day(number))
+  }
+
+  coalition.merge(ann, annie)
+  restored = Coalition.restore(key, 30, coalition.save())
+  confirm(restored.visits(ann).size == 16_500, "every other day's visit is counted once")
+}
+
+fn main() {
+  run_city()
+  run_long_history()
+}
