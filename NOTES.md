@@ -24,3 +24,14 @@
 4. A merge loses no visit and invents none, and counts a same-day visit at the same pantry once.
 5. Merged records stay one household, whichever of their details or tokens is used afterward.
 6. No name, address or derived key leaves the package.
+
+## Other rules
+- Accents, hyphens and abbreviations count, so "Elm St" and "Elm Street" are two records until staff
+  merge them. Curly and straight apostrophes are alike, and invisible characters are ignored.
+- Namesakes at one address, or with none, share a record. Add something to the name, such as a year
+  of birth, to tell them apart.
+- A merge keeps every visit even beyond the limit, and the household waits until enough have passed.
+- A repeated entry is answered `already_recorded`, even if the household is at the limit.
+- Any date is accepted, past or future, and the caller decides what day it is.
+- A limit of 0 allows no visits.
+- Visits are never removed, however old, since a late entry may need them.
