@@ -6,13 +6,13 @@ food pantries, without revealing who the households are. It uses no files, netwo
 Add it to a program with `stet add PATH/TO/THIS/FOLDER food/pantry`, and then:
 
 ```stet
-import arrays
 import food/pantry { Coalition, PantryId }
 import time { Date }
 
 fn main() {
   // Make the key once and keep it secret. Saved visits can't be read without it.
-  key = arrays.from_list<16, u8>(Random.bytes(16)) else panic("that's 16 bytes")
+  var key: [u8; 16] = [0; 16]
+  for at, byte in Random.bytes(16) { key[at] = byte }
   var coalition = Coalition.new(key, 2)  // Two visits in any thirty days.
 
   household = coalition.token("Ann Lee", "12 Elm St")
@@ -52,7 +52,8 @@ window over the limit. NOTES.md has this and the other open questions.
   it already has a later one.
 - With a limit of 1 or more, a household whose visits are all at least thirty days old is allowed.
 - After a merge, every token of either record has the union of both histories, with a same-day visit
-  at the same pantry counted once. Other households are left alone, and nothing splits a merged one.
+  at the same pantry counted once. Other households are left alone, and no later visit or merge
+  splits a merged one.
 - A merge never allows a visit that either record would have been refused.
 
 ## What isn't

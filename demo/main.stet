@@ -1,6 +1,5 @@
 // Two pantries share a limit of two visits, and find that one household has two records.
 
-import arrays
 import pantry { Coalition, PantryId, Token }
 import time { Date }
 
@@ -20,7 +19,8 @@ fn check_in(edit coalition: Coalition, household: Token, place: PantryId, day: S
 
 fn main() {
   // A real coalition makes its key once, and keeps it secret.
-  key = arrays.from_list<16, u8>(Random.bytes(16)) else panic("that's 16 bytes")
+  var key: [u8; 16] = [0; 16]
+  for at, byte in Random.bytes(16) { key[at] = byte }
   var coalition = Coalition.new(key, 2)
 
   ann = coalition.token("Ann Lee", "12 Elm St")
