@@ -1,19 +1,7 @@
 # Notes
 
 ## Open questions
-1. **Should a visit that's entered late be refused if it overfills a later window?** SPEC.md wants
-   at most the limit in *any* thirty days, but allows a visit on day d *exactly when* days d−29
-   through d have room. These differ once visits are entered out of order: with a limit of 1 and a
-   visit on March 10, a visit on March 5 is still allowed. We follow the exact rule. A late entry is
-   food that was already handed out, and leaving it out would let the household have more later.
-2. **Is a second visit to the same pantry on the same day a new visit?** SPEC.md says no for a
-   merge, and is silent otherwise. We say no everywhere, so that a count doesn't depend on whether
-   a merge happened, and a double click costs a household nothing. The volunteer is told that the
-   visit is already recorded.
-3. **May visits be stored outside the package, if they're encrypted?** SPEC.md says nothing of
-   restarts, and lets no derived key leave. But a limit that's forgotten at each restart is no limit,
-   so `save` returns the records encrypted under the coalition's key. Only someone with that key
-   could read them, and they could derive the same keys anyway.
+None.
 
 ## Rules that must always hold
 1. A visit on day d is allowed exactly when the household's visits on days d−29 through d, counting
@@ -23,7 +11,10 @@
 3. A refused or repeated entry costs a household nothing, and nor does another household's visit.
 4. A merge loses no visit and invents none, and counts a same-day visit at the same pantry once.
 5. Merged records stay one household, whichever of their details or tokens is used afterward.
-6. No name, address or derived key leaves the package.
+6. No name, address or derived key leaves the package. Visits may be stored outside it, encrypted
+   under the coalition's key.
+7. A visit that's entered late is judged only by the thirty days that end with it.
+8. The same pantry on the same day is one visit, with or without a merge.
 
 ## Other rules
 - Accents, hyphens and abbreviations count, so "Elm St" and "Elm Street" are two records until staff

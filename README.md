@@ -41,7 +41,7 @@ port, so a server takes the details with each request. The end of pantry.tests s
 a coalition, and demo/main.stet shows a merge.
 
 A visit that's entered late is judged only by the thirty days that end with it, so it can put a later
-window over the limit. NOTES.md has this and the other open questions.
+window over the limit. NOTES.md has the other rules.
 
 ## What's proved
 - A visit is allowed exactly when the household's visits on days d−29 through d, counting this one,

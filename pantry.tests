@@ -36,7 +36,6 @@ test "a limit of 0 allows nothing" {
   expect coalition.record(ann, north, date("2027-01-07")) == :over_limit
 }
 
-// This is the first open question in NOTES.md.
 test "a late entry is judged by its own thirty days, and then counts against later visits" {
   var coalition = Coalition.new(key, 1)
   ann = coalition.token("Ann Lee", "12 Elm St")
