@@ -1,11 +1,41 @@
 // Which ways of typing a name and an address are one household, and which are two.
 
 import pantry { Coalition }
-import /helpers { key }
+import /helpers { date, key, north, south }
 
 fn is_same(one: (Str, Str), other: (Str, Str)) -> Bool {
   coalition = Coalition.new(key, 1)
   coalition.is_same_household(coalition.token(one.0, one.1), coalition.token(other.0, other.1))
+}
+
+test "a household gets one limit, however its P.O. box is typed" {
+  var coalition = Coalition.new(key, 1)
+  first = coalition.token("Ann Lee", "P.O. Box 4")
+  expect coalition.record(first, north, date("2027-01-07")) == :recorded
+
+  again = coalition.token("Ann Lee", each("PO Box 4", "p o box 4", "P. O. Box 4", "P.O.Box 4"))
+  expect not coalition.is_allowed(again, date("2027-01-08"))
+  expect not coalition.is_allowed(again, date("2027-02-05"))
+  expect coalition.is_allowed(again, date("2027-02-06"))
+  expect coalition.is_allowed(coalition.token("Ann Lee", "PO Box 5"), date("2027-01-08"))
+}
+
+test "initials without their periods don't win a second visit on the same day" {
+  var coalition = Coalition.new(key, 1)
+  today = date("2027-01-07")
+  dotted = coalition.token("J.R. Lee", "12 Elm St N.W.")
+  plain = coalition.token("JR Lee", "12 Elm St NW")
+  expect coalition.record(dotted, north, today) == :recorded
+  expect coalition.record(plain, north, today) == :already_recorded
+  expect coalition.record(plain, south, today) == :over_limit
+  expect coalition.visits(plain).size == 1
+}
+
+test "lone letters in a row are the same as those letters run together" {
+  (one, other) =
+    each(("A.B.C. Diaz", "ABC Diaz"), ("A.B.C. Diaz", "A, B, C Diaz"), ("É. J. Roy", "ÉJ Roy"))
+
+  expect is_same((one, ""), (other, ""))
 }
 
 test "it doesn't matter how a break between words is typed" {
