@@ -1,7 +1,9 @@
 # Notes
 
 ## Open questions
-None.
+1. **Does a letter stand alone if it touches a sign, such as a bracket?** We say no, so "(P.O. Box 4)"
+   and "(PO Box 4)" are two records. Otherwise the o of "c/o J.R. Lee" or the B of "Apt 4-B C" would
+   join what follows. Staff can mend a wrong split, but not a wrong join.
 
 ## Rules that must always hold
 1. A visit on day d is allowed exactly when the household's visits on days d−29 through d, counting
@@ -15,8 +17,18 @@ None.
    under the coalition's key.
 7. A visit that's entered late is judged only by the thirty days that end with it.
 8. The same pantry on the same day is one visit, with or without a merge.
+9. In a name or an address, two or more letters in a row that each stand alone, parted only by
+   periods, commas or spaces, are the same as those letters run together. Any other break counts.
+10. Details that were one household in an earlier version are still one.
+11. Details that differ in a letter or a digit, beyond case and how a keyboard encodes it, stay two
+    households unless staff merge them.
+12. An earlier save still finds every household, except that one from before rule 9 needn't find
+    details that have lone letters in a row.
 
 ## Other rules
+- A letter may be of any script, and includes its accents and vowel signs. One that stands for two,
+  as ß does for ss, is a longer word and doesn't join.
+- Initials that spell a word are that word, so "A. L. Lee" and "Al Lee" at one address share a record.
 - Accents, hyphens and abbreviations count, so "Elm St" and "Elm Street" are two records until staff
   merge them. Curly and straight apostrophes are alike, and invisible characters are ignored.
 - Namesakes at one address, or with none, share a record. Add something to the name, such as a year

@@ -27,7 +27,7 @@ fn main() {
 
 | Call | What it does |
 |-|-|
-| `token(name, address)` | Returns a household's token. Case, spacing, periods and commas don't matter. It fails if the name is blank, but the address may be. |
+| `token(name, address)` | Returns a household's token. The next section says which spellings are alike. It fails if the name is blank, but the address may be. |
 | `is_allowed(token, date)` | Says whether there's room for one more visit, on days d−29 through d. |
 | `record(token, pantry, date)` | Makes that check, and records the visit if it passes. The same pantry on the same day counts once. |
 | `merge(one, other)` | Makes two records one household, for good. Both tokens keep working. |
@@ -42,6 +42,27 @@ a coalition, and demo/main.stet shows a merge.
 
 A visit that's entered late is judged only by the thirty days that end with it, so it can put a later
 window over the limit. NOTES.md has the other rules.
+
+## Which spellings are one household
+- Case doesn't matter, except that Turkish ı and İ aren't paired with I and i.
+- Any run of spaces, periods and commas is one break, and a break at either end is ignored. So
+  "12 Elm St., Apt. 4" is "12 Elm St Apt 4".
+- Two or more letters in a row that each stand alone between breaks are the same as those letters
+  run together. So "P.O.", "P. O.", "P O" and "PO" are alike, and so are "J.R. Lee" and "JR Lee".
+
+**Any other break counts,** because two households that wrongly share a record can't be parted. Each
+of these pairs is two records, with a limit each, until staff merge them:
+
+| One | The other | Why |
+|-|-|-|
+| Mc Donald | McDonald | Longer words don't join. |
+| A. Lee | Alee | A lone letter doesn't join a longer word. |
+| Apt 4 B | Apt 4B | Nor does it join a number. |
+| 1,200 | 1200 | Digits never join. |
+| Apt B, P.O. Box 4 | Apt B, PO Box 4 | The whole row of lone letters joins, so the first has "BPO". |
+| (P.O. Box 4) | (PO Box 4) | A letter that touches a bracket, a hyphen or another sign isn't alone. |
+
+Letters don't join across the name and the address.
 
 ## What's proved
 - A visit is allowed exactly when the household's visits on days d−29 through d, counting this one,
@@ -59,9 +80,9 @@ window over the limit. NOTES.md has the other rules.
 ## What isn't
 - **The compiler enforces** that other code can't open, print or encode a token or a coalition.
   Names and addresses aren't kept at all.
-- **Only tested:** that the same details give the same token and different ones don't, that a save
-  restores as it was and hides what's in it, and that tasks can share a coalition. 100,000 households
-  with 2.4 million visits and 10,000 merges took about 3 seconds and 160 MB.
+- **Only tested:** which spellings are one household and which are two, that a save restores as it
+  was and hides what's in it, and that tasks can share a coalition. 100,000 households with 2.4
+  million visits and 10,000 merges took about 3 seconds and 160 MB.
 - **Left to chance:** a token holds a 64-bit SipHash, so among 100,000 households, the odds that any
   two share one are about 1 in 4 billion.
 - **Not reviewed:** no cryptographer has read Stet's SipHash and SHA-256, or cipher.stet. Whoever has

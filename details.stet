@@ -23,5 +23,34 @@ fn standardize(typed: Str) -> Text {
   folded = unicode.nfkc(unicode.fold_full(unicode.nfkc(visible)))
 
   // Phones type a curly apostrophe where keyboards type a straight one.
-  unicode.words(folded.replace("’", "'").replace(".", " ").replace(",", " ")).join(" ")
+  join_words(unicode.words(folded.replace("’", "'").replace(".", " ").replace(",", " ")))
+}
+
+// Puts a space between words, but runs lone letters in a row together, so that "p o" is "po".
+fn join_words(words: [Str]) -> Text {
+  var joined = "", follows_lone_letter = false, has_run = false
+  for word in words {
+    is_lone = is_lone_letter(word)
+    if is_lone and follows_lone_letter {
+      has_run = true
+    } else if not joined.is_empty() {
+      joined.push(' ')
+    }
+
+    joined.add(word)
+    follows_lone_letter = is_lone
+  }
+
+  // Some letters compose once they touch, as the parts of a Korean syllable do.
+  if has_run { unicode.nfc(joined) } else { joined }
+}
+
+// Whether a word is one letter, with any accents or other marks that it carries.
+fn is_lone_letter(word: Str) -> Bool {
+  (first, size) = word.decode_char(0) else return false
+  unicode.is_letter(first) and word[size..].chars.all(c => is_mark(c))
+}
+
+fn is_mark(c: Char) -> Bool {
+  unicode.category(c) is :nonspacing_mark | :spacing_mark | :enclosing_mark
 }

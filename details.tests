@@ -1,4 +1,4 @@
-test "case, spacing, periods and commas don't matter" {
+test "case doesn't matter, and any run of spaces, periods and commas is one break" {
   typed = each("12 Elm St., Apt. 4", " 12  ELM st apt 4\n", "12\u{a0}Elm\tSt,Apt.4")
   expect standardize(typed) == "12 elm st apt 4"
 }

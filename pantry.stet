@@ -64,8 +64,9 @@ fn Coalition.of(key: [u8; 16], limit: Limit, take known: Households) -> Coalitio
   Coalition { limit, key: Private(key), issuer: Issuer.new(key), households: Private(known) }
 }
 
-// Returns a household's token. Case, spacing, periods and commas don't matter, and the address may
-// be blank. The details aren't kept.
+// Returns a household's token. Case doesn't matter, and any run of spaces, periods and commas is
+// one break. A break counts unless it's between two lone letters, so "P.O." is "PO", but "Mc
+// Donald" isn't "McDonald". The address may be blank. The details aren't kept.
 pub fn Coalition.token(self, name: Str, address: Str) -> Token fails BlankName {
   claim if succeeds { @accepts(result) }
 

@@ -38,6 +38,24 @@ test "lone letters in a row are the same as those letters run together" {
   expect is_same((one, ""), (other, ""))
 }
 
+test "lone letters join in any script, even if they carry a vowel sign or compose" {
+  (one, other) = each(("王 小 明", "王小明"), ("जे. पी. राय", "जेपी राय"), ("ㄱ. ㅏ.", "ㄱㅏ"))
+  expect is_same((one, ""), (other, ""))
+}
+
+test "ß is the same as ss even where it stands alone, so it doesn't join" {
+  expect is_same(("ß A", ""), ("ss a", ""))
+  expect not is_same(("ß A", ""), ("ssa", ""))
+}
+
+test "a letter that touches another sign doesn't stand alone" {
+  expect is_same(("Ann Lee", "c/o J.R. Lee"), ("Ann Lee", "c/o JR Lee"))
+
+  (one, other) =
+    each(("Apt 4-B C", "Apt 4-BC"), ("A O'Neil", "AO'Neil"), ("(P.O. Box)", "(PO Box)"))
+  expect not is_same(("Ann Lee", one), ("Ann Lee", other))
+}
+
 test "it doesn't matter how a break between words is typed" {
   expect is_same(("Ann Lee", "12 Elm St., Apt. 4"), ("ANN  LEE", "12 Elm St,Apt.4"))
 }
