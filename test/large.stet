@@ -1,4 +1,5 @@
-// Runs a large city's year through the package, and one household's daily visits for thirty years.
+// Runs a large city's year through the package, one household's daily visits for thirty years, and
+// a name of a million initials.
 
 import pantry { Coalition, PantryId }
 import time { Date }
@@ -53,7 +54,15 @@ fn run_long_history() {
   confirm(restored.visits(ann).size == 16_500, "every other day's visit is counted once")
 }
 
+fn run_long_name() {
+  coalition = Coalition.new(key, 1)
+  dotted = coalition.token("É. J. ".repeat(500_000), "")
+  plain = coalition.token("ÉJ".repeat(500_000), "")
+  confirm(coalition.is_same_household(dotted, plain), "any number of lone letters run together")
+}
+
 fn main() {
   run_city()
   run_long_history()
+  run_long_name()
 }
