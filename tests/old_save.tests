@@ -2,6 +2,7 @@
 
 import codec
 import pantry { Coalition, PantryId, Visit }
+import time
 import /helpers { date, key }
 
 // The first version of the package wrote this, so don't make it again with a later one. Each of the
@@ -30,4 +31,20 @@ test "an earlier save still finds its households" {
   expect coalition.visits(household)
     == [Visit { date: date("2027-01-07"), pantry: PantryId(place) }]
   expect not coalition.is_allowed(household, date("2027-01-08"))
+}
+
+// The first version wrote this one too. Household n visited pantry n weekly from 2027-01-07, for
+// n % 8 + 1 weeks, and every tenth one was merged with an alias.
+const large_save: [u8] = embed "old_large_save.bin"
+
+test "an earlier save of over 8 KB still finds every household" {
+  expect large_save.size > 8 * 1024
+  coalition = Coalition.restore(key, 9, large_save)
+  for n in 0..300 {
+    household = coalition.token("Household {n}", "{n} Main St")
+    found = coalition.visits(household)
+      .map(visit => (time.days_between(date("2027-01-07"), visit.date), Int(visit.pantry)))
+    expect found.sorted() == List.filled_by(n % 8 + 1, week => (week * 7, n))
+    expect coalition.is_same_household(household, coalition.token("Alias {n}", "")) == (n % 10 == 0)
+  }
 }
