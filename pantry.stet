@@ -9,9 +9,10 @@ must only panic explicitly
 import bytes
 import time { Date }
 import ./cipher
+import ./details
 import ./history { count_in_window, is_in_window }
 import ./households { Households }
-import ./token as tokens { Issuer, household_id }
+import ./token as tokens { Issuer, household_id, is_made_under, stands_for }
 
 // Stands for a household. It can be copied and passed around, but not opened, printed or compared.
 pub type Token = tokens.Token
@@ -49,12 +50,21 @@ pub type Coalition {
   issuer: Issuer,
   households: Private<Households>,
 }
+  // Tokens and saves use the same key.
+  claim @issuer.has_key(opened(@key))
 
 // The key has to be random and secret, since whoever has it can test guesses at who a household is.
 pub fn Coalition.new(key: [u8; 16], limit: Limit) -> Coalition {
-  claim result.limit == limit
+  claim result.limit == limit and result.has_key(key)
   claim every token: Token {
     if result.accepts(token) { result.visits(token).is_empty() }
+  }
+
+  // No records have been merged yet.
+  claim every one: Token, other: Token {
+    if result.accepts(one) and result.accepts(other) {
+      result.is_same_household(one, other) == (household_id(one) == household_id(other))
+    }
   }
 
   Coalition.of(key, limit, Households.new())
@@ -69,17 +79,26 @@ fn Coalition.of(key: [u8; 16], limit: Limit, take known: Households) -> Coalitio
 // Donald" isn't "McDonald". The address may be blank. The details aren't kept.
 pub fn Coalition.token(self, name: Str, address: Str) -> Token fails BlankName {
   claim if succeeds { @accepts(result) }
+  claim match details.standard_form(name, address) {
+    some(standard) => succeeds and stands_for(result, opened(@key), standard)
+    none => fails
+  }
 
   @issuer.issue(name, address)
 }
 
 // Whether a token was made under this coalition's key.
-pub fn Coalition.accepts(self, token: Token) -> Bool { @issuer.accepts(token) }
+pub fn Coalition.accepts(self, token: Token) -> Bool {
+  claim result == is_made_under(token, opened(@key))
+
+  @issuer.accepts(token)
+}
 
 // Whether two tokens come from the same details, or from records that have been merged.
 pub fn Coalition.is_same_household(self, one: Token, other: Token) -> Bool {
   require @accepts(one) and @accepts(other)
   claim if result { @visits(one) == @visits(other) }
+  claim if household_id(one) == household_id(other) { result }
 
   all = reveal @households
   all.record_id(household_id(one)) == all.record_id(household_id(other))
@@ -183,6 +202,8 @@ pub fn Coalition.restore(key: [u8; 16], limit: Limit, saved: [u8]) -> Coalition 
   Coalition.of(key, limit, known)
 }
 
+internal spec fn Coalition.has_key(self, key: [u8; 16]) -> Bool { opened(@key) == key }
+
 spec fn Coalition.is_either(self, token: Token, one: Token, other: Token) -> Bool {
   require @accepts(token) and @accepts(one) and @accepts(other)
 
@@ -192,3 +213,6 @@ spec fn Coalition.is_either(self, token: Token, one: Token, other: Token) -> Boo
 spec fn is_union(all: [Visit], first: [Visit], second: [Visit]) -> Bool {
   every visit: Visit { all.has(visit) == (first.has(visit) or second.has(visit)) }
 }
+
+// Claims call this, since they can't say `reveal` themselves.
+fn opened(key: Private<[u8; 16]>) -> [u8; 16] { reveal key }

@@ -14,6 +14,7 @@ pub type HouseholdId = distinct u64
 
 // Makes tokens under the coalition's secret key.
 pub type Issuer { key: Opaque<[u8; 16]>, key_fingerprint: Opaque<u64> }
+  claim opened(@key_fingerprint) == keyed_hash(opened(@key), [])
 
 pub data BlankName {}
 
@@ -22,6 +23,8 @@ BlankName is Shown {
 }
 
 pub fn Issuer.new(key: [u8; 16]) -> Issuer {
+  claim result.has_key(key)
+
   // No household's standard form is empty, so this isn't the hash of anyone's details.
   Issuer { key: Opaque(key), key_fingerprint: Opaque(siphash.siphash(key, [])) }
 }
@@ -41,3 +44,21 @@ pub fn Issuer.accepts(self, token: Token) -> Bool {
 
 // This isn't a method, because the package's users could call a method on their tokens.
 pub fn household_id(token: Token) -> HouseholdId { reveal token.household }
+
+pub spec fn Issuer.has_key(self, key: [u8; 16]) -> Bool { opened(@key) == key }
+
+// Whether a token carries this key's fingerprint.
+pub spec fn is_made_under(token: Token, key: [u8; 16]) -> Bool {
+  opened(token.key_fingerprint) == keyed_hash(key, [])
+}
+
+// Whether a token holds the hash of all of a standard form, under this key.
+pub spec fn stands_for(token: Token, key: [u8; 16], standard: [u8]) -> Bool {
+  is_made_under(token, key) and u64(opened(token.household)) == keyed_hash(key, standard)
+}
+
+// Earlier saves are filed under SipHash-2-4, so no other hash would find their households.
+spec fn keyed_hash(key: [u8; 16], input: [u8]) -> u64 { siphash.siphash_spec(key, input, 2, 4) }
+
+// Claims call this, since they can't say `reveal` themselves.
+fn opened<T: Plain>(seal: Opaque<T>) -> T { reveal seal }

@@ -88,3 +88,9 @@ test "letters don't join across the name and the address" {
   expect not is_same(("Ann B", "C Street"), ("Ann BC", "Street"))
   expect not is_same(("Ann B", "C Street"), ("Ann", "BC Street"))
 }
+
+test "the last letter or digit counts, however long the details are" {
+  start = "Long Lane ".repeat(each(1, 30, 10_000))
+  expect not is_same(("{start}Lee", ""), ("{start}Leo", ""))
+  expect not is_same(("Ann Lee", "{start}Apt 41"), ("Ann Lee", "{start}Apt 42"))
+}
