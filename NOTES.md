@@ -34,6 +34,7 @@
 - Namesakes at one address, or with none, share a record. Add something to the name, such as a year
   of birth, to tell them apart.
 - A merge keeps every visit even beyond the limit, and the household waits until enough have passed.
+- So does a restart with a lower limit. The visits that the earlier limit allowed still count.
 - A repeated entry is answered `already_recorded`, even if the household is at the limit.
 - Any date is accepted, past or future, and the caller decides what day it is.
 - A limit of 0 allows no visits.

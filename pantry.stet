@@ -192,17 +192,34 @@ pub fn Coalition.merge(edit self, one: Token, other: Token) {
 
 // Returns every visit and merge, encrypted under the coalition's key, for the caller to store.
 pub fn Coalition.save(self) -> List<u8> {
+  claim is_save_of(result, opened(@key), opened(@households))
+
   cipher.encrypt(reveal @key, bytes.encode(reveal @households))
 }
 
 // Reads what `save` returned. The limit isn't saved, so this is also how to change it.
 pub fn Coalition.restore(key: [u8; 16], limit: Limit, saved: [u8]) -> Coalition fails RestoreError {
+  claim if succeeds { result.limit == limit and result.has_key(key) }
+  claim (fails :wrong_key_or_damaged) == (cipher.decrypt(key, saved) is none)
+  claim every earlier: Households {
+    if is_save_of(saved, key, earlier) {
+      succeeds and bytes.is_copy<Households>(opened(result.households), earlier)
+    }
+  }
+
   plain = cipher.decrypt(key, saved) else fail RestoreError.wrong_key_or_damaged
   known = bytes.try_decode<Households>(plain) else fail RestoreError.unknown_format
   Coalition.of(key, limit, known)
 }
 
 internal spec fn Coalition.has_key(self, key: [u8; 16]) -> Bool { opened(@key) == key }
+
+// Whether these bytes are all the visits and merges and nothing else, encrypted under the key.
+spec fn is_save_of(saved: [u8], key: [u8; 16], known: Households) -> Bool {
+  any plain: List<u8> {
+    bytes.spells(plain, known) and cipher.is_encryption(saved, key, plain)
+  }
+}
 
 spec fn Coalition.is_either(self, token: Token, one: Token, other: Token) -> Bool {
   require @accepts(token) and @accepts(one) and @accepts(other)
@@ -215,4 +232,4 @@ spec fn is_union(all: [Visit], first: [Visit], second: [Visit]) -> Bool {
 }
 
 // Claims call this, since they can't say `reveal` themselves.
-fn opened(key: Private<[u8; 16]>) -> [u8; 16] { reveal key }
+fn opened<T: Owned>(seal: Private<T>) -> read T { reveal seal }

@@ -120,6 +120,24 @@ test "visits and merges survive a restart, at which the limit may change" {
   expect restored.is_allowed(annie, date("2027-01-08")) == (limit == 2)
 }
 
+test "a restart keeps to whatever limit it's given, and still counts the earlier visit" {
+  limit = each(0, 1, 6, 1_000)
+  var restored = Coalition.restore(key, limit, coalition_with_a_merge().save())
+  ann = restored.token("Ann Lee", "12 Elm St")
+  for place in 0..=limit {
+    _ = restored.record(ann, PantryId(place), date("2027-01-08"))
+  }
+
+  expect restored.visits(ann).size == max(limit, 1)
+}
+
+test "a token from before a restart still works, and another coalition's still doesn't" {
+  before = coalition_with_a_merge()
+  restored = Coalition.restore(key, 1, before.save())
+  expect restored.visits(before.token("Annie Lee", "12 Elm St")).size == 1
+  expect not restored.accepts(Coalition.new(other_key, 1).token("Annie Lee", "12 Elm St"))
+}
+
 test "a save doesn't show a derived key" {
   coalition = coalition_with_a_merge()
   derived = u64(household_id(coalition.token(each("Ann Lee", "Annie Lee"), "12 Elm St")))

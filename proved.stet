@@ -5,7 +5,7 @@ must be proved
 
 import time { Date }
 import ./history { has_no_repeats, is_in_window }
-import ./pantry { Coalition, PantryId, Token, Visit }
+import ./pantry { Coalition, Limit, PantryId, Token, Visit }
 
 pub data Entry { token: Token, pantry: PantryId, date: Date }
 
@@ -43,6 +43,26 @@ pub fn merge_then_ask(edit coalition: Coalition, one: Token, other: Token, date:
   proof subset_counts_no_more(first, coalition.visits(one), date)
   proof subset_counts_no_more(second, coalition.visits(one), date)
   coalition.is_allowed(one, date)
+}
+
+// A restart always succeeds, and loses no token, visit or merge. Only the limit may change.
+pub proof fn restart_loses_nothing(
+  before: Coalition,
+  key: [u8; 16],
+  limit: Limit,
+  one: Token,
+  other: Token,
+) {
+  require before.has_key(key)
+
+  spec after = Coalition.restore(key, limit, before.save())
+
+  claim after.limit == limit and after.has_key(key)
+  claim after.accepts(one) == before.accepts(one)
+  claim if before.accepts(one) and before.accepts(other) {
+    after.visits(one) == before.visits(one)
+      and after.is_same_household(one, other) == before.is_same_household(one, other)
+  }
 }
 
 // A household that has stayed away for the last thirty days is never turned away.
