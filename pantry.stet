@@ -4,7 +4,9 @@
 pub module
 
 must be proved
-must only panic explicitly
+
+// This rules out calls of `panic` too, since a message could carry a name out of the package.
+must not panic
 
 import bytes
 import time { Date }

@@ -62,6 +62,30 @@ test "another coalition's token doesn't pass for a new household" {
   ) fails tasks.StopReport { .. }
 }
 
+type Call = visits | record | merge_first | merge_second | compare_first | compare_second
+
+fn call_with(call: Call, token_key: [u8; 16]) {
+  var coalition = Coalition.new(key, 1)
+  own = coalition.token("Bo Diaz", "")
+  token = Coalition.new(token_key, 1).token("Ann Lee", "12 Elm St")
+  match call {
+    :visits => _ = coalition.visits(token)
+    :record => _ = coalition.record(token, north, date("2027-01-07"))
+    :merge_first => coalition.merge(token, own)
+    :merge_second => coalition.merge(own, token)
+    :compare_first => _ = coalition.is_same_household(token, own)
+    :compare_second => _ = coalition.is_same_household(own, token)
+  }
+}
+
+test "every other call stops at another coalition's token too" {
+  call = each(Call.all)
+  call_with(call, key)
+
+  sim.allow_panics(1)
+  expect tasks.isolated(() => call_with(call, other_key)) fails tasks.StopReport { .. }
+}
+
 test "a merge counts a same-day visit once at the same pantry, and twice at different ones" {
   var coalition = Coalition.new(key, 4)
   ann = coalition.token("Ann Lee", "12 Elm St")
