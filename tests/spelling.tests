@@ -94,3 +94,17 @@ test "the last letter or digit counts, however long the details are" {
   expect not is_same(("{start}Lee", ""), ("{start}Leo", ""))
   expect not is_same(("Ann Lee", "{start}Apt 41"), ("Ann Lee", "{start}Apt 42"))
 }
+
+test "a suffix, a year, a zero or an abbreviation makes another record" {
+  (one, other) = each(
+    ("Al Lee", "Al Lee Jr"),
+    ("Al Lee Jr", "Al Lee Sr"),
+    ("Al Lee 1961", "Al Lee 1991"),
+    ("Al Lee", "Lee Al"),
+    ("Apt 4", "Apt 04"),
+    ("Elm St", "Elm Street"),
+  )
+
+  expect not is_same((one, ""), (other, ""))
+  expect not is_same(("Ann Lee", one), ("Ann Lee", other))
+}
