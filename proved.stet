@@ -6,6 +6,7 @@ must be proved
 import time { Date }
 import ./history { has_no_repeats, is_in_window }
 import ./pantry { Coalition, Limit, PantryId, Token, Visit }
+import ./token as tokens { is_made_under }
 
 pub data Entry { token: Token, pantry: PantryId, date: Date }
 
@@ -28,6 +29,36 @@ pub fn record_in_order(edit coalition: Coalition, entry: Entry) {
   }
 
   _ = coalition.record(entry.token, entry.pantry, entry.date)
+}
+
+// However many visits a new coalition is offered in date order, no household goes over the limit.
+pub fn record_all_in_order(key: [u8; 16], limit: Limit, entries: [Entry]) -> Coalition {
+  proved require every entry in entries { is_made_under(entry.token, key) }
+  proved require every i in 0..entries.size {
+    every j in 0..i { entries[j].date <= entries[i].date }
+  }
+
+  claim every token: Token {
+    if result.accepts(token) { is_within_limit(result.visits(token), limit) }
+  }
+
+  var coalition = Coalition.new(key, limit)
+  for at, entry in entries {
+    invariant coalition.has_key(key) and coalition.limit == limit
+    invariant every token: Token {
+      if coalition.accepts(token) { is_within_limit(coalition.visits(token), limit) }
+    }
+
+    invariant every token: Token {
+      if coalition.accepts(token) and at < entries.size {
+        coalition.visits(token).all(visit => visit.date <= entries[at].date)
+      }
+    }
+
+    record_in_order(edit coalition, entry)
+  }
+
+  coalition
 }
 
 // A merge never wins a household a visit that either of its records would have been refused.
