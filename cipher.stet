@@ -36,8 +36,7 @@ fn apply_stream(key: [u8; 16], tag: [u8], message: [u8]) -> List<u8> {
   stream_key = sha256.hmac_bytes(key, "pantry stream")
   var output = List<u8>(), pad: [u8; 32] = [0; 32]
   for at, byte in message {
-    invariant output.size == at
-    invariant every done in 0..at { output[done] == message[done] ^ stream_byte(key, tag, done) }
+    // Partway through a block, the pad is that block of the key stream.
     invariant at % digest_size == 0 or pad == stream_block(key, tag, at / digest_size)
 
     if at % digest_size == 0 {

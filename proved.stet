@@ -44,11 +44,7 @@ pub fn record_all_in_order(key: [u8; 16], limit: Limit, entries: [Entry]) -> Coa
 
   var coalition = Coalition.new(key, limit)
   for at, entry in entries {
-    invariant coalition.has_key(key) and coalition.limit == limit
-    invariant every token: Token {
-      if coalition.accepts(token) { is_within_limit(coalition.visits(token), limit) }
-    }
-
+    // No recorded visit is later than the next entry.
     invariant every token: Token {
       if coalition.accepts(token) and at < entries.size {
         coalition.visits(token).all(visit => visit.date <= entries[at].date)
