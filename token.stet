@@ -43,7 +43,11 @@ pub fn Issuer.accepts(self, token: Token) -> Bool {
 }
 
 // This isn't a method, because the package's users could call a method on their tokens.
-pub fn household_id(token: Token) -> HouseholdId { reveal token.household }
+pub fn household_id(token: Token) -> HouseholdId {
+  claim result == opened(token.household)
+
+  reveal token.household
+}
 
 pub spec fn Issuer.has_key(self, key: [u8; 16]) -> Bool { opened(@key) == key }
 
