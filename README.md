@@ -70,20 +70,41 @@ Letters don't join across the name and the address.
 - Recording adds that one visit to that one household. A refused or repeated entry changes nobody's
   visits.
 - A household that's within the limit in every thirty days stays so when a visit is recorded, unless
-  it already has a later one.
+  it already has a later one. So however many visits a new coalition is offered in date order, no
+  household goes over the limit. A merge, or a restart with a lower limit, can leave one over it.
 - With a limit of 1 or more, a household whose visits are all at least thirty days old is allowed.
 - After a merge, every token of either record has the union of both histories, with a same-day visit
   at the same pantry counted once. Other households are left alone, and no later visit or merge
   splits a merged one.
 - A merge never allows a visit that either record would have been refused.
+- A new coalition has no visits or merges. A token holds the SipHash of the whole standard spelling
+  under the coalition's key, and details are refused only if they have no such spelling. A coalition
+  accepts exactly the tokens that carry its key's fingerprint.
+- Restoring a save under its own key always succeeds, and takes the limit that it's given. It accepts
+  the same tokens as before, and each has the same visits and merges.
+- A save of any size is the encoded visits and merges and nothing else, encrypted in the format that
+  cipher.stet states. Bytes that weren't encrypted that way under the key are refused.
+- The package can't panic, unless it's given another coalition's token or a negative limit.
+
+The proofs rely on Stet's own libraries, including its calendar, and assume that memory doesn't run
+out. They stop at the standard spelling, and say nothing about how hard a hash or a save is to break.
 
 ## What isn't
-- **The compiler enforces** that other code can't open, print or encode a token or a coalition.
-  Names and addresses aren't kept at all.
-- **Only tested:** which spellings are one household and which are two, that a save restores as it
-  was and hides what's in it, and that tasks can share a coalition. 100,000 households with 2.4
-  million visits and 10,000 merges took about 3 seconds and 160 MB.
+- **The compiler enforces** that other code can't open, print, compare, encode or send a token or a
+  coalition, and that the package can't print, log or send anything. test/misuse.sh tries the first
+  from a program that imports it.
+- **Checked against a list:** nothing proves that a new call wouldn't give a derived key away. So
+  test/interface.sh fails if the package offers anything that isn't in test/interface.txt, and whoever
+  edits that list has to judge the change. Names and addresses aren't kept at all, though nothing
+  checks that they never will be.
+- **Checked on every call:** that a token was made under this coalition's key.
+- **Only tested:** which spellings are one household, which are two and which names are blank, that
+  the first version's saves still open, that a save doesn't show a derived key or repeat its key
+  stream, and that tasks can share a coalition. 100,000 households with 2.4 million visits and 10,000
+  merges took about 3 seconds and 160 MB.
 - **Left to chance:** a token holds a 64-bit SipHash, so among 100,000 households, the odds that any
-  two share one are about 1 in 4 billion.
+  two share one are about 1 in 4 billion. A key's fingerprint has 64 bits too.
+- **Not hidden:** a save's size, which tells roughly how many households and visits there are, and
+  whether two saves are the same. Nor can `restore` tell an older save from the latest one.
 - **Not reviewed:** no cryptographer has read Stet's SipHash and SHA-256, or cipher.stet. Whoever has
   the key can test guesses at who a household is.
