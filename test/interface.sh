@@ -18,8 +18,16 @@ if ! diff -u "$package/test/interface.txt" offered.txt; then
   exit 1
 fi
 
-# That list misses an `export fn` in a private module, which other languages could still call.
-find deps/food.pantry -name '*.stet' ! -name package.stet | while read -r module; do
+# That list misses a .fakes file, which sees inside its module and is offered to importers' tests.
+if find deps/food.pantry -name '*.fakes' | grep .; then
+  echo "That file could hand an importer's tests whatever the package keeps private."
+  exit 1
+fi
+
+# It also misses an `export fn` in a private module, which other languages could still call. This
+# looks in the project itself, since `stet add` leaves out a folder such as hosts/.
+cd "$package"
+find . -name '*.stet' ! -name package.stet ! -path './tmp/*' | while read -r module; do
   if ! stet doc "$module" --json | grep -q '"has_exports":false'; then
     echo "$module exports a function to other languages, where no seal protects what it returns."
     exit 1
