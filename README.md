@@ -80,6 +80,7 @@ Letters don't join across the name and the address.
 - A new coalition has no visits or merges. A token holds the SipHash of the whole standard spelling
   under the coalition's key, and details are refused only if they have no such spelling. A coalition
   accepts exactly the tokens that carry its key's fingerprint.
+- A token holds that hash and that fingerprint and nothing else, so it keeps no name or address.
 - Restoring a save under its own key always succeeds, and takes the limit that it's given. It accepts
   the same tokens as before, and each has the same visits and merges.
 - A save of any size is the encoded visits and merges and nothing else, encrypted in the format that
@@ -95,8 +96,8 @@ out. They stop at the standard spelling, and say nothing about how hard a hash o
   from a program that imports it.
 - **Checked against a list:** nothing proves that a new call wouldn't give a derived key away. So
   test/interface.sh fails if the package offers anything that isn't in test/interface.txt, and whoever
-  edits that list has to judge the change. Names and addresses aren't kept at all, though nothing
-  checks that they never will be.
+  edits that list has to judge the change. The list also shows that `token`, the only call that's
+  given a name or an address, can't change the coalition, and so can't keep them there.
 - **Checked on every call:** that a token was made under this coalition's key.
 - **Only tested:** which spellings are one household, which are two and which names are blank, that
   the first version's saves still open, that a save doesn't show a derived key or repeat its key

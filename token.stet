@@ -49,6 +49,13 @@ pub fn household_id(token: Token) -> HouseholdId {
   reveal token.household
 }
 
+// A token is its two hashes and nothing more, so it has no room for a name or an address.
+pub proof fn token_holds_only_hashes(one: Token, other: Token) {
+  require opened(one.household) == opened(other.household)
+  require opened(one.key_fingerprint) == opened(other.key_fingerprint)
+  claim identical(one, other)
+}
+
 pub spec fn Issuer.has_key(self, key: [u8; 16]) -> Bool { opened(@key) == key }
 
 // Whether a token carries this key's fingerprint.
