@@ -55,3 +55,16 @@ test "every character is spelled as the first version spelled it" {
 
   expect codec.hex(hash.digest()) == digest
 }
+
+// A character that's spelled as some other one is left to that one's turn. Unicode's label for a
+// category begins with L for a letter, and with M for a mark.
+test "in every script, only a letter stands alone, and only a mark may be added to it" {
+  (first, end) = each((0x0, 0x3400), (0x3400, 0x10000), (0x10000, 0x20000), (0x20000, 0x32400))
+  for number in first..end {
+    c = Char.of(u32(number)) else continue
+    if standardize("{c}") != "{c}" { continue }
+    label = unicode.category(c).label
+    expect (standardize("{c} {c}") == standardize("{c}{c}")) == label.starts_with("L")
+    expect (standardize("a{c} b") == standardize("a{c}b")) == label.starts_with("M")
+  }
+}
