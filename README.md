@@ -36,9 +36,10 @@ fn main() {
 | `accepts(token)` | Says whether a token was made under this key. The other calls panic on one that wasn't. |
 | `save()`, `Coalition.restore(key, limit, saved)` | Turns all visits and merges into encrypted bytes for you to store, and back. |
 
-All the pantries have to use one `Coalition`. A token can't be printed, stored or sent through a
-port, so a server takes the details with each request. The end of pantry.tests shows how tasks share
-a coalition, and demo/main.stet shows a merge.
+All the pantries have to use one `Coalition`. It can't be copied, but each `restore` makes another
+that counts by itself. A token can't be printed, stored or sent through a port, so a server takes
+the details with each request. The end of pantry.tests shows how tasks share a coalition, and
+demo/main.stet shows a merge.
 
 A visit that's entered late is judged only by the thirty days that end with it, so it can put a later
 window over the limit. NOTES.md has the other rules.

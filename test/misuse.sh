@@ -1,6 +1,6 @@
 #!/bin/sh
-# Adds the package to a program that tries to see inside a token or a coalition. Each try has to be
-# refused with its own error code, so that a typo here can't pass for a refusal.
+# Adds the package to a program that tries to see inside a token or a coalition, or otherwise misuse
+# one. Each try has to be refused with its own error code, so that a typo can't pass for a refusal.
 set -eu
 
 package=$PWD
@@ -59,3 +59,7 @@ refused not-listed 'import food/pantry/token' '_ = token.household_id(ann)'
 # Whoever provides a port might be written in another language, where a seal hides nothing.
 refused not-yours 'port Outside { send(token: pantry.Token) }' 'Outside.send(ann)'
 refused not-yours 'port Outside { send(coalition: Coalition) }' 'Outside.send(coalition)'
+
+# Nor can a coalition be copied. If each pantry had a copy, a household would get the limit at each.
+refused use-after-move 'type Desk { coalition: Coalition }' \
+  '_ = [Desk { coalition }, Desk { coalition }]'
