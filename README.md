@@ -50,6 +50,9 @@ window over the limit. NOTES.md has the other rules.
   "12 Elm St., Apt. 4" is "12 Elm St Apt 4".
 - Two or more letters in a row that each stand alone between breaks are the same as those letters
   run together. So "P.O.", "P. O.", "P O" and "PO" are alike, and so are "J.R. Lee" and "JR Lee".
+- The curly apostrophe ’ is the same as '. Other look-alikes, such as ‘ and ´, aren't, and nor is the
+  Arabic comma or the Chinese period a break.
+- A wide, raised or circled character is the same as the plain one, so "12²" is "122".
 
 **Any other break counts,** because two households that wrongly share a record can't be parted. Each
 of these pairs is two records, with a limit each, until staff merge them:
@@ -107,6 +110,8 @@ out. They stop at the standard spelling, and say nothing about how hard a hash o
 - **Left to chance:** a token holds a 64-bit SipHash, so among 100,000 households, the odds that any
   two share one are about 1 in 4 billion. A key's fingerprint has 64 bits too.
 - **Not hidden:** a save's size, which tells roughly how many households and visits there are, and
-  whether two saves are the same. Nor can `restore` tell an older save from the latest one.
-- **Not reviewed:** no cryptographer has read Stet's SipHash and SHA-256, or cipher.stet. Whoever has
-  the key can test guesses at who a household is.
+  whether two saves are the same. If you save after each visit, the sizes show which were first
+  visits. Nor can `restore` tell an older save from the latest one.
+- **Open to guesses:** whoever has the key, or can just call the `Coalition`, can test a guess at who a
+  token stands for, and can look up the visits of anyone whose name and address they know.
+- **Not reviewed:** no cryptographer has read Stet's SipHash and SHA-256, or cipher.stet.

@@ -60,6 +60,27 @@ test "it doesn't matter how a break between words is typed" {
   expect is_same(("Ann Lee", "12 Elm St., Apt. 4"), ("ANN  LEE", "12 Elm St,Apt.4"))
 }
 
+// NOTES.md asks the owner about this test and the next. Changing either would lose households from
+// earlier saves.
+test "only one curly apostrophe is a straight one, and other look-alikes count" {
+  expect is_same(("O’Brien", ""), ("O'Brien", ""))
+
+  (one, other) = each(
+    ("\u{2018}Ofa", "'Ofa"),
+    ("O\u{b4}Brien", "O'Brien"),
+    ("O\u{2bc}Brien", "O'Brien"),
+    ("Lee\u{60c} Ann", "Lee, Ann"),
+    ("Lee Jr\u{3002}", "Lee Jr."),
+    ("Ann Lee\u{7f}", "Ann Lee"),
+  )
+
+  expect not is_same((one, ""), (other, ""))
+}
+
+test "a wide, raised or circled digit is the same as the plain one" {
+  expect is_same(("Ann Lee", each("12２ Elm", "12² Elm", "12② Elm")), ("Ann Lee", "122 Elm"))
+}
+
 test "a break beside a longer word counts" {
   (one, other) = each(
     ("A. Lee", "Alee"),
