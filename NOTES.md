@@ -1,20 +1,7 @@
 # Notes
 
 ## Open questions
-1. **Does a letter stand alone if it touches a sign, such as a bracket?** We say no, so "(P.O. Box 4)"
-   and "(PO Box 4)" are two records. Otherwise the o of "c/o J.R. Lee" or the B of "Apt 4-B C" would
-   join what follows. Staff can mend a wrong split, but not a wrong join.
-2. **May earlier saves lose a few households, so that more spellings are alike?** Only ’ is taken for
-   ', but a phone types ‘ at the start of a word. So "‘Ofa" and "'Ofa" are two records, with a limit
-   each. The same goes for ´ and ʼ, for other scripts' commas and periods, and for a stray control
-   character. We'd make these alike, but a save holds only hashes, so that would break rule 12 for
-   details that have them. It's cheapest to change before the package is in use.
-3. **Should "12² Elm St" and "122 Elm St" be two households?** A raised or circled digit is taken for
-   a plain one, so namesakes at those addresses share a record. Rule 11 suggests parting them, but
-   rules 10 and 12 forbid it, so they're still one.
-4. **Should saves be padded?** Someone who sees a save's size after each visit can tell a household's
-   first visit from a return, and that about 1 derived key in 256 is a small number. We don't count
-   that as a key leaving (rule 6). Padding would hide most of it, but needs a second save format.
+None.
 
 ## Rules that must always hold
 1. A visit on day d is allowed exactly when the household's visits on days d−29 through d, counting
@@ -37,6 +24,13 @@
     details that have lone letters in a row.
 
 ## Other rules
+- A letter that touches a bracket, a hyphen or another sign doesn't stand alone, or else the o of
+  "c/o J.R. Lee" would join what follows. Staff can mend a wrong split, but not a wrong join.
+- A raised or circled digit is the plain digit, so namesakes at "12² Elm" and "122 Elm" share a
+  record. That's a matter of encoding under rule 11.
+- A name of only a sign, such as "?", isn't blank.
+- Saves aren't padded. What their sizes show doesn't count as a key leaving under rule 6, and
+  README.md has to say what that is.
 - A letter may be of any script, and includes its accents and vowel signs. One that stands for two
   characters, as ß does for ss and ŀ for l·, is a longer word and doesn't join.
 - Initials that spell a word are that word, so "A. L. Lee" and "Al Lee" at one address share a record.

@@ -51,8 +51,13 @@ test "ß is the same as ss even where it stands alone, so it doesn't join" {
 test "a letter that touches another sign doesn't stand alone" {
   expect is_same(("Ann Lee", "c/o J.R. Lee"), ("Ann Lee", "c/o JR Lee"))
 
-  (one, other) =
-    each(("Apt 4-B C", "Apt 4-BC"), ("A O'Neil", "AO'Neil"), ("(P.O. Box)", "(PO Box)"))
+  (one, other) = each(
+    ("Apt 4-B C", "Apt 4-BC"),
+    ("A O'Neil", "AO'Neil"),
+    ("(P.O. Box)", "(PO Box)"),
+    ("(P.O. Box 4)", "(PO Box 4)"),
+  )
+
   expect not is_same(("Ann Lee", one), ("Ann Lee", other))
 }
 
@@ -60,8 +65,6 @@ test "it doesn't matter how a break between words is typed" {
   expect is_same(("Ann Lee", "12 Elm St., Apt. 4"), ("ANN  LEE", "12 Elm St,Apt.4"))
 }
 
-// NOTES.md asks the owner about this test and the next. Changing either would lose households from
-// earlier saves.
 test "only one curly apostrophe is a straight one, and other look-alikes count" {
   expect is_same(("O’Brien", ""), ("O'Brien", ""))
 
@@ -79,6 +82,10 @@ test "only one curly apostrophe is a straight one, and other look-alikes count" 
 
 test "a wide, raised or circled digit is the same as the plain one" {
   expect is_same(("Ann Lee", each("12２ Elm", "12² Elm", "12② Elm")), ("Ann Lee", "122 Elm"))
+}
+
+test "a name of only a sign isn't blank" {
+  expect Coalition.new(key, 1).token(each("?", "‘"), "") succeeds
 }
 
 test "a break beside a longer word counts" {
