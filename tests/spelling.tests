@@ -80,6 +80,24 @@ test "only one curly apostrophe is a straight one, and other look-alikes count" 
   expect not is_same((one, ""), (other, ""))
 }
 
+test "an apostrophe counts, however it's typed" {
+  typed = "Pat O{each("'", "’", "‘", "ʻ", "ʼ", "´", "`", "\u{ff40}")}Brien"
+  expect not is_same((typed, "3 O'Hare Rd"), (each("Pat OBrien", "Pat O Brien"), "3 O'Hare Rd"))
+}
+
+test "an accent on a letter is an accent, and not an apostrophe" {
+  expect is_same(("Jos\u{e9} Diaz", ""), ("Jose\u{301} Diaz", ""))
+
+  accented = each("Jos\u{e9} Diaz", "Jose\u{301} Diaz")
+  expect not is_same((accented, ""), (each("Jose´ Diaz", "Jose' Diaz"), ""))
+}
+
+// These are a prime, a reversed quote, a Greek tonos, a half ring, a danda and a middle dot.
+test "a look-alike that isn't listed counts" {
+  sign = each("\u{2032}", "\u{201b}", "\u{384}", "\u{2be}", "\u{964}", "\u{b7}")
+  expect not is_same(("Ann{sign}Lee", ""), (each("Ann'Lee", "Ann Lee", "AnnLee"), ""))
+}
+
 test "a wide, raised or circled digit is the same as the plain one" {
   expect is_same(("Ann Lee", each("12２ Elm", "12² Elm", "12② Elm")), ("Ann Lee", "122 Elm"))
 }
@@ -106,6 +124,7 @@ test "a break beside a digit counts" {
     ("1 2 Elm St", "12 Elm St"),
     ("1 23rd St", "12 3rd St"),
     ("1,200 Elm St", "1200 Elm St"),
+    ("1\u{60c}200 Elm St", "1200 Elm St"),
     ("12 Elm St Apt 4 B", "12 Elm St Apt 4B"),
   )
 
