@@ -3,7 +3,7 @@
 import codec
 import pantry { Coalition, PantryId, Visit }
 import time
-import /helpers { date, key }
+import /helpers { date, key, north }
 
 // The first version of the package wrote this, so don't make it again with a later one. Each of the
 // households below visited its own pantry on 2027-01-07, and the first was merged with Annie Lee.
@@ -47,4 +47,18 @@ test "an earlier save of over 8 KB still finds every household" {
     expect found.sorted() == List.filled_by(n % 8 + 1, week => (week * 7, n))
     expect coalition.is_same_household(household, coalition.token("Alias {n}", "")) == (n % 10 == 0)
   }
+}
+
+// A version that took only ’ for ' wrote this, so don't make it again with a later one. It has one
+// visit, by "Pat O’Brien".
+const apostrophe_hex =
+  "e7873ad2e00ef44972c6af05b6f6c896323185a9494fa385cc2cd0a10fbbeeb6d498776a81281e760f9bd85a"
+    + "3350f8e4633cbc2e8691c63897abfc9fb8"
+
+test "an earlier save finds a household by any of the apostrophes" {
+  saved = codec.from_hex(apostrophe_hex) else panic("the save is in hex")
+  coalition = Coalition.restore(key, 1, saved)
+  pat = coalition.token(each("Pat O’Brien", "Pat O'Brien", "Pat O´Brien"), "12 Elm St")
+  expect coalition.visits(pat) == [Visit { date: date("2027-01-07"), pantry: north }]
+  expect not coalition.is_allowed(pat, date("2027-01-08"))
 }

@@ -1,6 +1,6 @@
 // Which ways of typing a name and an address are one household, and which are two.
 
-import pantry { Coalition }
+import pantry { BlankName, Coalition }
 import /helpers { date, key, north, south }
 
 fn is_same(one: (Str, Str), other: (Str, Str)) -> Bool {
@@ -65,23 +65,31 @@ test "it doesn't matter how a break between words is typed" {
   expect is_same(("Ann Lee", "12 Elm St., Apt. 4"), ("ANN  LEE", "12 Elm St,Apt.4"))
 }
 
-test "only one curly apostrophe is a straight one, and other look-alikes count" {
-  expect is_same(("O’Brien", ""), ("O'Brien", ""))
+test "a household gets one limit, however its apostrophe is typed" {
+  var coalition = Coalition.new(key, 1)
+  straight = coalition.token("'Ofa Tui", "12 Elm St")
+  expect coalition.record(straight, north, date("2027-01-07")) == :recorded
 
-  (one, other) = each(
-    ("\u{2018}Ofa", "'Ofa"),
-    ("O\u{b4}Brien", "O'Brien"),
-    ("O\u{2bc}Brien", "O'Brien"),
-    ("Lee\u{60c} Ann", "Lee, Ann"),
-    ("Lee Jr\u{3002}", "Lee Jr."),
-    ("Ann Lee\u{7f}", "Ann Lee"),
-  )
+  curly = coalition.token("‘Ofa Tui", "12 Elm St")
+  expect coalition.record(curly, south, date("2027-01-08")) == :over_limit
 
-  expect not is_same((one, ""), (other, ""))
+  okina = coalition.token("ʻOfa Tui", "12 Elm St")
+  expect not coalition.is_allowed(okina, date("2027-02-05"))
+  expect coalition.is_allowed(okina, date("2027-02-06"))
+  expect coalition.is_allowed(coalition.token("Ofa Tui", "12 Elm St"), date("2027-01-08"))
+}
+
+fn each_apostrophe() -> Str { each("'", "’", "‘", "ʻ", "ʼ", "´", "`", "\u{ff40}") }
+
+test "the apostrophes are alike, in a name and in an address" {
+  name = "Pat O{each_apostrophe()}Brien"
+  address = "3 O{each_apostrophe()}Hare Rd"
+  expect is_same((name, address), ("Pat O'Brien", "3 O'Hare Rd"))
+  expect is_same(("Jose´ Diaz", ""), ("Jose' Diaz", ""))
 }
 
 test "an apostrophe counts, however it's typed" {
-  typed = "Pat O{each("'", "’", "‘", "ʻ", "ʼ", "´", "`", "\u{ff40}")}Brien"
+  typed = "Pat O{each_apostrophe()}Brien"
   expect not is_same((typed, "3 O'Hare Rd"), (each("Pat OBrien", "Pat O Brien"), "3 O'Hare Rd"))
 }
 
@@ -90,6 +98,32 @@ test "an accent on a letter is an accent, and not an apostrophe" {
 
   accented = each("Jos\u{e9} Diaz", "Jose\u{301} Diaz")
   expect not is_same((accented, ""), (each("Jose´ Diaz", "Jose' Diaz"), ""))
+}
+
+test "an Arabic or Chinese comma or period is a break" {
+  address = each(
+    "12 Elm St\u{60c} Apt 4",
+    "12 Elm St\u{6d4}Apt 4",
+    "12 Elm St、Apt 4。",
+    "12 Elm St\u{ff64}Apt 4\u{ff61}",
+  )
+
+  expect is_same(("Ann Lee", address), ("Ann Lee", "12 Elm St Apt 4"))
+  expect is_same(("J。R。Lee", ""), ("JR Lee", ""))
+  expect is_same(("Lee\u{60c} Ann", ""), ("Lee, Ann", ""))
+  expect is_same(("Lee Jr。", ""), ("Lee Jr.", ""))
+}
+
+test "a control character is ignored, unless it's a space such as a tab" {
+  expect is_same((each("Ann Lee\u{7f}", "A\u{0}nn Lee", "Ann\tLee"), ""), ("Ann Lee", ""))
+  expect is_same(("Ann\u{1}Lee", ""), ("AnnLee", ""))
+  expect not is_same(("Ann\u{1}Lee", ""), ("Ann Lee", ""))
+  expect is_same(("Ann Lee", "P\u{1}.O. Box 4"), ("Ann Lee", "PO Box 4"))
+}
+
+test "a name of only breaks and ignored characters is blank" {
+  name = each("\u{7f}", "。", " \u{60c} \u{1}")
+  expect Coalition.new(key, 1).token(name, "12 Elm St") fails BlankName {}
 }
 
 // These are a prime, a reversed quote, a Greek tonos, a half ring, a danda and a middle dot.
