@@ -49,6 +49,41 @@ fn has_new_meaning(c: Char) -> Bool {
     or is_ignored_control(c)
 }
 
+// Letters that may stand alone, and characters that compose with what's beside them or reorder.
+table Neighbor | text: Str {
+  letter       | "e"
+  digit        | "4"
+  space        | " "
+  accent       | "\u{301}"
+  dot_below    | "\u{323}"
+  iota_below   | "\u{345}"
+  diaeresis    | "\u{a8}"
+  korean_start | "\u{1100}"
+  korean_vowel | "\u{1161}"
+}
+
+type Neighbors = List<Neighbor> where it.size <= 3
+
+test "no choice of apostrophe, break or ignored character changes a spelling" (
+  start: Text,
+  left: Neighbors,
+  right: Neighbors,
+  end: Text,
+) {
+  before = each("", start[..]) + left.map(neighbor => neighbor.text).join("")
+  after = right.map(neighbor => neighbor.text).join("") + each("", end[..])
+  controls = List.filled_by(0x100, n => Char(u8(n))).filter(c => is_ignored_control(c))
+  for (plain, alike) in [
+    ("'", "’\u{ff07}{added_apostrophes}".char_list()),
+    ("'n", [apostrophe_n]),
+    (" ", ".,\t\n\u{b}\u{c}\r\u{85}{added_breaks}".char_list()),
+    ("", ['\u{200b}', '\u{ad}'] + controls),
+  ] {
+    expected = standardize("{before}{plain}{after}")
+    for c in alike { expect standardize("{before}{c}{after}") == expected }
+  }
+}
+
 // The first version of the package gave these digests, so don't make them again with a later one.
 // A character whose spelling changes, even with new Unicode tables, loses its households in earlier
 // saves. Python's unicodedata agreed on each letter and digit of Unicode 14 but 4 invisible

@@ -4,27 +4,37 @@
 import pantry { Coalition }
 import /helpers { key }
 
-// Each has two forms, which differ only in case or in how a keyboard encodes them.
-table Symbol  | usual: Str        | other: Str         | is_letter: Bool {
-  a           | "a"               | "A"                | true
-  b           | "b"               | "Ｂ"               | true
-  a_acute     | "á"               | "A\u{301}"         | true
-  two_accents | "\u{1ecd}\u{300}" | "O\u{300}\u{323}"  | true
-  dotted_i    | "İ"               | "i\u{307}"         | true
-  sigma       | "ς"               | "Σ"                | true
-  han         | "王"              | "\u{738b}\u{fe00}" | true
-  one         | "1"               | "１"               | false
-  two         | "2"               | "２"               | false
-  hyphen      | "-"               | "－"               | false
-  apostrophe  | "'"               | "’"                | false
+type Kind = letter | apostrophe | other
+
+// Each has two forms, which differ only in case, in how a keyboard encodes them, or in which
+// apostrophe they are.
+table Symbol  | usual: Str        | other: Str         | kind: Kind {
+  a           | "a"               | "A"                | :letter
+  b           | "b"               | "Ｂ"               | :letter
+  a_acute     | "á"               | "A\u{301}"         | :letter
+  two_accents | "\u{1ecd}\u{300}" | "O\u{300}\u{323}"  | :letter
+  dotted_i    | "İ"               | "i\u{307}"         | :letter
+  sigma       | "ς"               | "Σ"                | :letter
+  han         | "王"              | "\u{738b}\u{fe00}" | :letter
+  one         | "1"               | "１"               | :other
+  two         | "2"               | "２"               | :other
+  hyphen      | "-"               | "－"               | :other
+  apostrophe  | "'"               | "’"                | :apostrophe
+  turned      | "‘"               | "\u{2bb}"          | :apostrophe
+  acute       | "´"               | "\u{2bc}"          | :apostrophe
+  grave       | "`"               | "\u{ff40}"         | :apostrophe
 }
 
 table Gap   | text: Str   | is_break: Bool {
   nothing   | ""          | false
   invisible | "\u{200b}"  | false
+  control   | "\u{1}"     | false
   space     | " "         | true
+  tab       | "\t"        | true
   period    | "."         | true
   comma     | ","         | true
+  arabic    | "\u{60c}"   | true
+  chinese   | "。"        | true
   several   | ".,\u{a0} " | true
 }
 
@@ -38,13 +48,13 @@ fn typed(pieces: [Piece]) -> Text {
 }
 
 fn is_lone_letter(pieces: [Piece], at: Int) -> Bool {
-  pieces[at].symbol.is_letter
+  pieces[at].symbol.kind == :letter
     and (at == 0 or pieces[at].gap.is_break)
     and (at == pieces.size - 1 or pieces[at + 1].gap.is_break)
 }
 
-// Two spellings are one household exactly when this leaves them equal. It keeps every symbol, and
-// every break but those between two lone letters.
+// Two spellings are one household exactly when this leaves them equal. It keeps every symbol, with
+// all apostrophes alike, and every break but those between two lone letters.
 fn what_counts(pieces: [Piece]) -> List<Piece> {
   List.filled_by(pieces.size, at => {
     has_break = at > 0
@@ -52,7 +62,7 @@ fn what_counts(pieces: [Piece]) -> List<Piece> {
       and not (is_lone_letter(pieces, at - 1) and is_lone_letter(pieces, at))
     Piece {
       gap: if has_break { :space } else { :nothing },
-      symbol: pieces[at].symbol,
+      symbol: if pieces[at].symbol.kind == :apostrophe { :apostrophe } else { pieces[at].symbol },
       is_usual: true,
     }
   })
