@@ -16,12 +16,19 @@ None.
 7. A visit that's entered late is judged only by the thirty days that end with it.
 8. The same pantry on the same day is one visit, with or without a merge.
 9. In a name or an address, two or more letters in a row that each stand alone, parted only by
-   periods, commas or spaces, are the same as those letters run together. Any other break counts.
-10. Details that were one household in an earlier version are still one.
+   breaks, are the same as those letters run together. Any other break counts.
+10. Details that were one household in an earlier version are still one, unless they matched only by
+    the old meaning of a character in rule 14, as "O´Brien" did with an O, a space and an accent.
 11. Details that differ in a letter or a digit, beyond case and how a keyboard encodes it, stay two
     households unless staff merge them.
-12. An earlier save still finds every household, except that one from before rule 9 needn't find
-    details that have lone letters in a row.
+12. An earlier save still finds every household, with two exceptions. One from before rule 9 needn't
+    find details that have lone letters in a row, and one from before rule 13 needn't find details
+    that have a character in rule 14.
+13. Typing one apostrophe for another, or one break for another, or adding an ignored character,
+    never changes which household it is. README.md lists them, and the lists are closed.
+14. Only these characters have changed their meaning since the first version: ‘ ʻ ʼ ´ and `, the
+    Arabic and Chinese commas and periods, control characters that aren't breaks, and any character
+    that stands for one of those.
 
 ## Other rules
 - A letter that touches a bracket, a hyphen or another sign doesn't stand alone, or else the o of
@@ -36,8 +43,9 @@ None.
 - Initials that spell a word are that word, so "A. L. Lee" and "Al Lee" at one address share a record.
 - Accents, hyphens and abbreviations count, so "Elm St" and "Elm Street" are two records until staff
   merge them.
-- Invisible formatting, such as a zero-width space or a soft hyphen, is ignored. A control character
-  counts, unless it's a space such as a tab or a line break.
+- A character that Unicode says stands for a listed apostrophe or break is one too. That covers the
+  small and vertical commas and periods, the Greek varia and oxia (U+1FEF and U+1FFD), and ŉ, which
+  is 'n. The Greek tonos (U+0384) only looks like ´, and isn't an apostrophe.
 - Namesakes at one address, or with none, share a record. Add something to the name, such as a year
   of birth, to tell them apart.
 - A merge keeps every visit even beyond the limit, and the household waits until enough have passed.

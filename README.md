@@ -47,12 +47,20 @@ window over the limit. NOTES.md has the other rules.
 ## Which spellings are one household
 - Case doesn't matter, except that Turkish ı and İ aren't paired with I and i.
 - Any run of spaces, periods and commas is one break, and a break at either end is ignored. So
-  "12 Elm St., Apt. 4" is "12 Elm St Apt 4".
+  "12 Elm St., Apt. 4" is "12 Elm St Apt 4". The Arabic comma and period (U+060C and U+06D4) and
+  the Chinese ones (U+3001 and U+3002) are breaks too.
 - Two or more letters in a row that each stand alone between breaks are the same as those letters
   run together. So "P.O.", "P. O.", "P O" and "PO" are alike, and so are "J.R. Lee" and "JR Lee".
-- The curly apostrophe ’ is the same as '. Other look-alikes, such as ‘ and ´, aren't, and nor is the
-  Arabic comma or the Chinese period a break.
-- A wide, raised or circled character is the same as the plain one, so "12²" is "122".
+- Seven apostrophes are alike: the straight ', the curly ’ and ‘, ʻ (U+02BB), ʼ (U+02BC), ´ (U+00B4)
+  and the backtick (U+0060). None is a letter, but an apostrophe counts, so "O'Brien" is neither
+  "OBrien" nor "O Brien". An accent on a letter is still an accent.
+- Invisible formatting, such as a zero-width space or a soft hyphen, is ignored. So is a control
+  character, unless it's a space such as a tab or a line break.
+- A wide, narrow, raised or circled character is the same as the plain one, so "12²" is "122".
+- A name that has only breaks and ignored characters is blank.
+
+**Those lists are closed.** Any other look-alike, such as the prime ′ for an apostrophe or the danda ।
+for a period, still counts. It makes a second record, with its own limit, until staff merge them.
 
 **Any other break counts,** because two households that wrongly share a record can't be parted. Each
 of these pairs is two records, with a limit each, until staff merge them:
@@ -104,9 +112,9 @@ out. They stop at the standard spelling, and say nothing about how hard a hash o
   given a name or an address, can't change the coalition, and so can't keep them there.
 - **Checked on every call:** that a token was made under this coalition's key.
 - **Only tested:** which spellings are one household, which are two and which names are blank, that
-  the first version's saves still open, that a save doesn't show a derived key or repeat its key
-  stream, and that tasks can share a coalition. 100,000 households with 2.4 million visits and 10,000
-  merges took about 3 seconds and 160 MB.
+  earlier saves still find their households (but for the exceptions in rule 12 of NOTES.md), that a
+  save doesn't show a derived key or repeat its key stream, and that tasks can share a coalition.
+  100,000 households with 2.4 million visits and 10,000 merges took about 3 seconds and 160 MB.
 - **Left to chance:** a token holds a 64-bit SipHash, so among 100,000 households, the odds that any
   two share one are about 1 in 4 billion. A key's fingerprint has 64 bits too.
 - **Not hidden:** a save's size, which tells roughly how many households and visits there are, and

@@ -17,13 +17,36 @@ pub fn standard_form(name: Str, address: Str) -> List<u8>? {
 fn standardize(typed: Str) -> Text {
   var visible = ""
   for c in typed.chars {
-    if not unicode.is_default_ignorable(c) { visible.push_char(c) }
+    // Both encodings of ´ are read first, since NFKC would turn them into a space and an accent.
+    if c is '´' | '\u{1ffd}' {
+      visible.push('\'')
+    } else if not is_ignored(c) {
+      visible.push_char(c)
+    }
   }
 
+  // Signs are read after NFKC, which turns their wide and narrow forms into the plain ones.
   folded = unicode.nfkc(unicode.fold_full(unicode.nfkc(visible)))
+  var plain = ""
+  for c in folded.chars { plain.push_char(plain_sign(c)) }
+  join_words(unicode.words(plain))
+}
 
-  // Phones type a curly apostrophe where keyboards type a straight one.
-  join_words(unicode.words(folded.replace("’", "'").replace(".", " ").replace(",", " ")))
+// A control character that's a space, such as a tab, is a break instead.
+fn is_ignored(c: Char) -> Bool {
+  unicode.is_default_ignorable(c) or (unicode.category(c) == :control and not c.is_space())
+}
+
+// Makes an apostrophe straight, and a period or a comma a space. Adding a character here would lose
+// the households that have it from earlier saves.
+fn plain_sign(c: Char) -> Char {
+  match c {
+    '’' | '‘' | '\u{2bb}' | '\u{2bc}' | '`' => '\''
+    '.' | ',' => ' '
+    '\u{6d4}' | '\u{60c}' => ' '    // The Arabic period and comma.
+    '\u{3002}' | '\u{3001}' => ' '  // The Chinese ones.
+    else => c
+  }
 }
 
 // Puts a space between words, but runs lone letters in a row together, so that "p o" is "po".
