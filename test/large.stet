@@ -1,5 +1,5 @@
 // Runs a large city's year through the package, one household's daily visits for thirty years, and
-// a name of a million initials.
+// names of a million initials or signs.
 
 import pantry { Coalition, PantryId }
 import time { Date }
@@ -59,6 +59,10 @@ fn run_long_name() {
   dotted = coalition.token("É. J. ".repeat(500_000), "")
   plain = coalition.token("ÉJ".repeat(500_000), "")
   confirm(coalition.is_same_household(dotted, plain), "any number of lone letters run together")
+
+  pasted = coalition.token("‘O´B\u{1}\u{60c}J。R\u{7f}、".repeat(250_000), "")
+  straight = coalition.token("'O'B JR ".repeat(250_000), "")
+  confirm(coalition.is_same_household(pasted, straight), "any number of signs are made plain")
 }
 
 fn main() {
