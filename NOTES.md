@@ -7,10 +7,11 @@ None.
 1. A visit on day d is allowed exactly when the household's visits on days d−29 through d, counting
    this one, don't exceed the limit. Visits to every pantry count, and so do both boundary days.
 2. If visits are entered in date order, no household gets more than the limit in any thirty days.
-   The exception is a household that had two records, whose merged history may be over it.
+   The exception is a household that has or had two records, whose merged history may be over it.
 3. A refused or repeated entry costs a household nothing, and nor does another household's visit.
 4. A merge loses no visit and invents none, and counts a same-day visit at the same pantry once.
-5. Merged records stay one household, whichever of their details or tokens is used afterward.
+5. Merged records stay one household, whichever of their details or tokens is used afterward, until
+   staff separate one. The others then stay one household, even if only that one had joined them.
 6. No name, address or derived key leaves the package. Visits may be stored outside it, encrypted
    under the coalition's key.
 7. A visit that's entered late is judged only by the thirty days that end with it.
@@ -29,6 +30,19 @@ None.
 14. Only these characters have changed their meaning since the first version: ‘ ʻ ʼ ´ and `, the
     Arabic and Chinese commas and periods, control characters that aren't breaks, and any character
     that stands for one of those.
+15. A visit belongs to the record whose token recorded it, before or after a merge, and to several
+    if each had it when they were merged. A refused or repeated entry gives it to nobody.
+16. After a separation, each side has exactly the visits that belong to its records. None is lost or
+    invented, whatever the order of the merges.
+17. A visit is never removed, however old, unless staff withdraw or correct it. It then leaves all of
+    the household's records, and never comes back through a separation or a save and restore.
+18. A correction is a withdrawal and then an entry, as one step, so the right visit is judged with
+    the wrong one gone. If the wrong one isn't there, or the right one is refused, nothing changes.
+19. Withdrawing, correcting and separating change no household but those named.
+20. Staff can see a record's own visits and how many records its household has, but never the other
+    records' details or tokens.
+21. A save from before rule 15 opens with the same households and visits. Each record of a merged
+    household owns all that the household had in that save.
 
 ## Other rules
 - A letter that touches a bracket, a hyphen or another sign doesn't stand alone, or else the o of
@@ -53,4 +67,8 @@ None.
 - A repeated entry is answered `already_recorded`, even if the household is at the limit.
 - Any date is accepted, past or future, and the caller decides what day it is.
 - A limit of 0 allows no visits.
-- Visits are never removed, however old, since a late entry may need them.
+- A correction is an entry under rules 2 and 7, so one that's dated before another visit is late.
+- A correction is judged even if it keeps the date, so it can be refused in a household that a merge
+  left over the limit. Staff can separate the record first, or withdraw the visit.
+- Correcting a visit to itself leaves it with the right token's record alone.
+- Merging two records that are already one household doesn't change whose visits are whose.
