@@ -62,3 +62,25 @@ test "an earlier save finds a household by any of the apostrophes" {
   expect coalition.visits(pat) == [Visit { date: date("2027-01-07"), pantry: north }]
   expect not coalition.is_allowed(pat, date("2027-01-08"))
 }
+
+// A version that didn't know whose visits were whose wrote this, so don't make it again with a
+// later one. Of records a to f, b came on 01-06 and c on 01-04. Then a was merged with b, c with d
+// and d with b, and a came on 01-05. Records e and f were merged too, and never came.
+const merges_hex =
+  "6c9c6a6d42ccd9ee91cc910fb88552726b0bbf5d53b675089ef6275b17caa30acc0cb84efbac8db4544dbb34"
+    + "3efe2709775637dfa06658369e5a1954bbfdff1679543fe6cf1de8d90ed9f3bc28a7bb80e5cdd9a745f81eb0"
+    + "921d289c795943461146cc42d09eef255d15abaf7f1114ec22ff3a9d1273415f34ac4e82f1bbeb546c568b96"
+    + "d302e7bb1298782c39"
+
+fn restored(hex: Str) -> Coalition {
+  Coalition.restore(key, 3, codec.from_hex(hex) else panic("the save is in hex"))
+}
+
+test "an earlier save keeps its merges, and its visits in their order" {
+  coalition = restored(merges_hex)
+  records = ["a", "b", "c", "d", "e", "f"].map(name => coalition.token(name, ""))
+  (one, other) = (each(0..6), each(0..6))
+  expect coalition.is_same_household(records[one], records[other]) == ((one < 4) == (other < 4))
+  expect coalition.visits(records[one]).map(visit => visit.date.day)
+    == if one < 4 { [4, 6, 5] } else { [] }
+}
