@@ -1,43 +1,111 @@
-// Every household's history, and which records have been merged.
+// Every household, and which records have been merged.
 
 import bytes { Bytes }
 import ./history { History, Visit }
+import ./household { Household }
 import ./token { HouseholdId }
 
+// Each record has an id, and a household is kept under the id of one of its records.
 pub type Households {
-  histories: Map<HouseholdId, History>,
+  households: Map<HouseholdId, Household>,
   merged_into: Map<HouseholdId, HouseholdId>,
 }
-  // There are no chains of merges, so one lookup finds a household's record.
+  // There are no chains of merges, so one lookup finds a record's household.
   claim every _, kept in @merged_into { not @merged_into.has(kept) }
 
-pub Households is Bytes
+  // A merged household lists all of its records, and no others.
+  claim every id, kept in @merged_into {
+    @households.get(kept) is some(found) and found.records.has(id) and found.records.has(kept)
+  }
+  claim every kept, _ in @households { not @merged_into.has(kept) }
+  // allow(slow-guard): this looks at each record once
+  claim every kept, found in @households {
+    every id, _ in found.records { id == kept or @merged_into.get(id) == kept }
+  }
 
-pub fn Households.new() -> Households { Households { histories: Map(), merged_into: Map() } }
+pub Households is Bytes {
+  is_saved = true
+  version = 2
+  fn upgrade(take old: HouseholdsV1) -> Households { old.with_shared_visits() }
+}
 
-// Returns the id that a household's history is kept under.
-pub fn Households.record_id(self, id: HouseholdId) -> HouseholdId { @merged_into.get(id) else id }
+pub fn Households.new() -> Households { Households { households: Map(), merged_into: Map() } }
+
+// Returns the id that a record's household is kept under.
+pub fn Households.kept_id(self, id: HouseholdId) -> HouseholdId { @merged_into.get(id) else id }
 
 pub fn Households.visits(self, id: HouseholdId) -> [Visit] {
-  if @histories.get(@record_id(id)) is some(found) { found.visits } else { [] }
+  if @households.get(@kept_id(id)) is some(found) { found.history.visits } else { [] }
+}
+
+pub fn Households.owns(self, id: HouseholdId, visit: Visit) -> Bool {
+  @households.get(@kept_id(id)) is some(found) and found.owns(id, visit)
+}
+
+pub fn Households.record_count(self, id: HouseholdId) -> Size {
+  if @households.get(@kept_id(id)) is some(found) { max(found.records.size, 1) } else { 1 }
 }
 
 pub fn Households.add(edit self, id: HouseholdId, visit: Visit) {
-  @histories.get_or_insert(@record_id(id), History.new()).add(visit)
+  @households.get_or_insert(@kept_id(id), Household.new()).add(id, visit)
 }
 
 pub fn Households.merge(edit self, one: HouseholdId, other: HouseholdId) {
-  kept = @record_id(one)
-  retired = @record_id(other)
+  kept = @kept_id(one)
+  retired = @kept_id(other)
   if kept == retired { return }
 
-  if @histories.swap_remove(retired) is some(moved) {
-    @histories.get_or_insert(kept, History.new()).add_all(moved.visits)
-  }
+  var moved = @households.swap_remove(retired) else Household.new()
+  moved.list_record(retired)
+  edit joined = @households.get_or_insert(kept, Household.new())
+  joined.list_record(kept)
+  joined.absorb(moved)
 
   for _, edit target in @merged_into {
     if target == retired { target = kept }
   }
 
   @merged_into[retired] = kept
+}
+
+// What saves held before they said whose visits a merged household's were.
+type HouseholdsV1 {
+  histories: Map<HouseholdId, History>,
+  merged_into: Map<HouseholdId, HouseholdId>,
+} where every _, kept in merged_into { not merged_into.has(kept) }
+
+pub HouseholdsV1 is Bytes
+
+// Returns the same households, in which each record owns all of its household's visits.
+fn HouseholdsV1.with_shared_visits(take self) -> Households {
+  HouseholdsV1 { histories, merged_into } = take self
+  var households = Map<HouseholdId, Household>()
+  for id, history in take histories {
+    invariant every kept, found in households {
+      not merged_into.has(kept) and found.records.is_empty()
+    }
+
+    // No version left a history under a merged id, or would have read one.
+    if not merged_into.has(id) { households[id] = Household.new(history) }
+  }
+
+  for id, kept in merged_into {
+    invariant every done, under in merged_into {
+      _rest.has(done)
+        or (households.get(under) is some(found)
+          and found.records.has(done)
+          and found.records.has(under))
+    }
+
+    invariant every under, found in households {
+      not merged_into.has(under)
+        and every listed, _ in found.records { listed == under or merged_into.get(listed) == under }
+    }
+
+    edit merged = households.get_or_insert(kept, Household.new())
+    merged.list_record(kept)
+    merged.list_record(id)
+  }
+
+  Households { households, merged_into }
 }

@@ -103,7 +103,7 @@ pub fn Coalition.is_same_household(self, one: Token, other: Token) -> Bool {
   claim if household_id(one) == household_id(other) { result }
 
   all = reveal @households
-  all.record_id(household_id(one)) == all.record_id(household_id(other))
+  all.kept_id(household_id(one)) == all.kept_id(household_id(other))
 }
 
 // Returns all of a household's recorded visits, in no particular order.
@@ -112,6 +112,21 @@ pub fn Coalition.visits(self, token: Token) -> [Visit] {
   claim history.has_no_repeats(result)
 
   (reveal @households).visits(household_id(token))
+}
+
+// Returns the visits that belong to this token's record, in no particular order. A visit belongs to
+// the record whose token recorded it, and to several if each had it when they were merged.
+pub fn Coalition.own_visits(self, token: Token) -> List<Visit> {
+  require @accepts(token)
+
+  @visits(token).filter(visit => (reveal @households).owns(household_id(token), visit))
+}
+
+// Returns how many records a household has, counting this token's and any with no visits.
+pub fn Coalition.record_count(self, token: Token) -> Size {
+  require @accepts(token)
+
+  (reveal @households).record_count(household_id(token))
 }
 
 // Whether one more visit would keep the household within the limit, in the thirty days that end

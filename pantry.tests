@@ -62,7 +62,15 @@ test "another coalition's token doesn't pass for a new household" {
   ) fails tasks.StopReport { .. }
 }
 
-type Call = visits | record | merge_first | merge_second | compare_first | compare_second
+type Call =
+  | visits
+  | own_visits
+  | record_count
+  | record
+  | merge_first
+  | merge_second
+  | compare_first
+  | compare_second
 
 fn call_with(call: Call, token_key: [u8; 16]) {
   var coalition = Coalition.new(key, 1)
@@ -70,6 +78,8 @@ fn call_with(call: Call, token_key: [u8; 16]) {
   token = Coalition.new(token_key, 1).token("Ann Lee", "12 Elm St")
   match call {
     :visits => _ = coalition.visits(token)
+    :own_visits => _ = coalition.own_visits(token)
+    :record_count => _ = coalition.record_count(token)
     :record => _ = coalition.record(token, north, date("2027-01-07"))
     :merge_first => coalition.merge(token, own)
     :merge_second => coalition.merge(own, token)

@@ -14,6 +14,8 @@ pub fn Coalition.token(self, name: Str, address: Str) -> Token fails BlankName
 pub fn Coalition.accepts(self, token: Token) -> Bool
 pub fn Coalition.is_same_household(self, one: Token, other: Token) -> Bool require @accepts(one) and @accepts(other)
 pub fn Coalition.visits(self, token: Token) -> [Visit] require @accepts(token)
+pub fn Coalition.own_visits(self, token: Token) -> List<Visit> require @accepts(token)
+pub fn Coalition.record_count(self, token: Token) -> Size require @accepts(token)
 pub fn Coalition.is_allowed(self, token: Token, date: Date) -> Bool require @accepts(token)
 pub fn Coalition.record(edit self, token: Token, pantry: PantryId, date: Date) -> Outcome require @accepts(token)
 pub fn Coalition.merge(edit self, one: Token, other: Token) require @accepts(one) and @accepts(other)

@@ -1,6 +1,6 @@
 // Compares the package with a plain ledger that's written from SPEC.md's words.
 
-import pantry { Coalition, Outcome, PantryId }
+import pantry { Coalition, Outcome, PantryId, Visit }
 import time { Date }
 
 // Few records, pantries and days, so that steps often overlap. A day's number is made of whole
@@ -21,12 +21,24 @@ fn Ledger.days_and_places(self, record: Int) -> Set<(Int, Int)> {
   Set.of(own.map(row => (row.1, row.2)))
 }
 
+fn Ledger.own_days_and_places(self, record: Int) -> List<(Int, Int)> {
+  @rows.filter(row => row.0 == record).map(row => (row.1, row.2))
+}
+
+fn Ledger.record_count(self, record: Int) -> Int {
+  @labels.count(label => label == @labels[record])
+}
+
 fn Ledger.has_room(self, record: Int, day: Int, limit: Int) -> Bool {
   @days_and_places(record).count(seen => day - 29 <= seen.0 <= day) + 1 <= limit
 }
 
 fn date_of(day: Int) -> Date {
   Date { year: 2027, month: 12, day: 20 }.plus_days(day) else panic("that's in 2027 or 2028")
+}
+
+fn numbered(visits: [Visit]) -> List<(Int, Int)> {
+  visits.map(visit => (time.days_between(date_of(0), visit.date), Int(visit.pantry))).sorted()
 }
 
 test "it agrees with a plain ledger" (limit: SmallLimit, steps: List<Step>) {
@@ -58,9 +70,9 @@ test "it agrees with a plain ledger" (limit: SmallLimit, steps: List<Step>) {
     }
 
     for record, token in tokens {
-      found = coalition.visits(token)
-        .map(visit => (time.days_between(date_of(0), visit.date), Int(visit.pantry)))
-      expect found.sorted() == ledger.days_and_places(record).keys().sorted()
+      expect numbered(coalition.visits(token)) == ledger.days_and_places(record).keys().sorted()
+      expect numbered(coalition.own_visits(token)) == ledger.own_days_and_places(record).sorted()
+      expect coalition.record_count(token) == ledger.record_count(record)
     }
   }
 }

@@ -84,3 +84,13 @@ test "an earlier save keeps its merges, and its visits in their order" {
   expect coalition.visits(records[one]).map(visit => visit.date.day)
     == if one < 4 { [4, 6, 5] } else { [] }
 }
+
+test "each record of a household in an earlier save owns all of its visits" {
+  var coalition = restored(merges_hex)
+  if each(true, false) { coalition = Coalition.restore(key, 3, coalition.save()) }
+  for at, name in ["a", "b", "c", "d", "e", "f"] {
+    token = coalition.token(name, "")
+    expect coalition.record_count(token) == if at < 4 { 4 } else { 2 }
+    expect coalition.own_visits(token) == coalition.visits(token)
+  }
+}

@@ -1,0 +1,63 @@
+// One household's history, and which of its records each visit belongs to.
+
+import bytes { Bytes }
+import ./history { History, Visit }
+import ./token { HouseholdId }
+
+pub type Household {
+  pub readonly history: History,
+  // Each record's own visits. Most records are never merged, so to save room, this stays empty
+  // until the first merge, and the only record owns the whole history.
+  pub readonly records: Map<HouseholdId, Set<Visit>>,
+}
+  // The history is exactly the visits that belong to the records.
+  // allow(slow-guard): a household makes hundreds of visits, and only our own saves are read
+  claim every _, own in @records {
+    every visit in own { @history.visits.has(visit) }
+  }
+  // allow(slow-guard): a household has a few records
+  claim @records.is_empty() or every visit in @history.visits {
+    any _, own in @records { own.has(visit) }
+  }
+
+pub Household is Bytes
+
+// Returns a household of one record.
+pub fn Household.new(take history: History = History.new()) -> Household {
+  Household { history, records: Map() }
+}
+
+// Whether a visit belongs to a record, which has to be one of this household's.
+pub fn Household.owns(self, id: HouseholdId, visit: Visit) -> Bool {
+  if @records.get(id) is some(own) { own.has(visit) } else { @history.visits.has(visit) }
+}
+
+pub fn Household.add(edit self, id: HouseholdId, visit: Visit) {
+  proved require @records.is_empty() or @records.has(id)
+
+  @history.add(visit)
+  if edit @records.get(id) is some(own) { own.add(visit) }
+}
+
+// Lists a record as an owner of the whole history, unless it's listed already.
+pub fn Household.list_record(edit self, id: HouseholdId) {
+  claim @history.visits == old @history.visits
+  claim every other: HouseholdId {
+    @records.has(other) == (other == id or (old @records).has(other))
+  }
+
+  claim every other: HouseholdId, visit: Visit {
+    @owns(other, visit) == (old self).owns(other, visit)
+  }
+
+  if not @records.has(id) { @records[id] = Set.of(@history.visits) }
+}
+
+// Takes in another household's records, each of which keeps its own visits.
+pub fn Household.absorb(edit self, other: Household) {
+  proved require not @records.is_empty() and not other.records.is_empty()
+  proved require every id, _ in other.records { not @records.has(id) }
+
+  @history.add_all(other.history.visits)
+  for id, own in other.records { @records[id] = own }
+}

@@ -1,0 +1,36 @@
+// Three records that staff might mix up, and a short way to write their visits: "01-07@1" is
+// January 7, 2027, at pantry 1.
+
+import pantry { Coalition, PantryId, Token, Visit }
+import /helpers { date, key }
+
+pub fn three_records() -> (Token, Token, Token) {
+  coalition = Coalition.new(key, 0)
+  (
+    coalition.token("Ann Lee", "12 Elm St"),
+    coalition.token("Anne Lee", "12 Elm St"),
+    coalition.token("Ann Lee", "12 Elm Street"),
+  )
+}
+
+pub fn visit_of(text: Str) -> Visit {
+  pantry = text[6..].to_int() else panic("a test's pantry is a number")
+  Visit { date: date("2027-{text[..5]}"), pantry: PantryId(pantry) }
+}
+
+// Records visits that all have to be allowed.
+pub fn enter(edit coalition: Coalition, token: Token, texts: [Str]) {
+  for visit in texts.map(visit_of) {
+    expect coalition.record(token, visit.pantry, visit.date) == :recorded
+  }
+}
+
+pub fn visits(coalition: Coalition, token: Token) -> List<Text> { written(coalition.visits(token)) }
+
+pub fn own_visits(coalition: Coalition, token: Token) -> List<Text> {
+  written(coalition.own_visits(token))
+}
+
+fn written(all: [Visit]) -> List<Text> {
+  all.map(visit => "{"{visit.date}".trim_prefix("2027-")}@{Int(visit.pantry)}").sorted()
+}
