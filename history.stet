@@ -35,6 +35,8 @@ pub fn History.add_all(edit self, others: [Visit]) {
   for visit in others { @add(visit) }
 }
 
+pub fn History.remove(edit self, visit: Visit) { @visits.retain(other => other != visit) }
+
 // Counts the visits in the thirty days that end with `last`.
 pub fn count_in_window(visits: [Visit], last: Date) -> Size {
   claim result == visits.count(visit => is_in_window(visit.date, last))

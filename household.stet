@@ -39,6 +39,12 @@ pub fn Household.add(edit self, id: HouseholdId, visit: Visit) {
   if edit @records.get(id) is some(own) { own.add(visit) }
 }
 
+// Takes a visit from all of the records that have it.
+pub fn Household.remove(edit self, visit: Visit) {
+  @history.remove(visit)
+  for _, edit own in @records { own.swap_remove(visit) }
+}
+
 // Lists a record as an owner of the whole history, unless it's listed already.
 pub fn Household.list_record(edit self, id: HouseholdId) {
   claim @history.visits == old @history.visits

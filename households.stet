@@ -50,6 +50,10 @@ pub fn Households.add(edit self, id: HouseholdId, visit: Visit) {
   @households.get_or_insert(@kept_id(id), Household.new()).add(id, visit)
 }
 
+pub fn Households.remove(edit self, id: HouseholdId, visit: Visit) {
+  if edit @households.get(@kept_id(id)) is some(found) { found.remove(visit) }
+}
+
 pub fn Households.merge(edit self, one: HouseholdId, other: HouseholdId) {
   kept = @kept_id(one)
   retired = @kept_id(other)

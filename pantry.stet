@@ -30,6 +30,8 @@ pub type Limit = Int where it >= 0
 // on this day.
 pub type Outcome = recorded | already_recorded | over_limit
 
+pub type Withdrawal = withdrawn | no_such_visit
+
 pub type RestoreError = wrong_key_or_damaged | unknown_format
 
 RestoreError is Shown {
@@ -174,6 +176,17 @@ pub fn Coalition.record(edit self, token: Token, pantry: PantryId, date: Date) -
   if not @is_allowed(token, date) { return :over_limit }
   (reveal @households).add(household_id(token), visit)
   :recorded
+}
+
+// Takes back a mistaken visit. Any of the household's tokens will do, and the visit leaves all of
+// its records. It may be recorded again.
+pub fn Coalition.withdraw(edit self, token: Token, pantry: PantryId, date: Date) -> Withdrawal {
+  require @accepts(token)
+
+  visit = Visit { date, pantry }
+  if not @visits(token).has(visit) { return :no_such_visit }
+  (reveal @households).remove(household_id(token), visit)
+  :withdrawn
 }
 
 // Makes two records one household, whose history is the union of theirs. The tokens and details of

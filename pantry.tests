@@ -67,6 +67,7 @@ type Call =
   | own_visits
   | record_count
   | record
+  | withdraw
   | merge_first
   | merge_second
   | compare_first
@@ -81,6 +82,7 @@ fn call_with(call: Call, token_key: [u8; 16]) {
     :own_visits => _ = coalition.own_visits(token)
     :record_count => _ = coalition.record_count(token)
     :record => _ = coalition.record(token, north, date("2027-01-07"))
+    :withdraw => _ = coalition.withdraw(token, north, date("2027-01-07"))
     :merge_first => coalition.merge(token, own)
     :merge_second => coalition.merge(own, token)
     :compare_first => _ = coalition.is_same_household(token, own)

@@ -1,6 +1,7 @@
-// Compares the package with a plain ledger that's written from SPEC.md's words.
+// Compares the package with a plain ledger that's written from the words of SPEC.md and the
+// tickets.
 
-import pantry { Coalition, Outcome, PantryId, Visit }
+import pantry { Coalition, Outcome, PantryId, Visit, Withdrawal }
 import time { Date }
 
 // Few records, pantries and days, so that steps often overlap. A day's number is made of whole
@@ -11,7 +12,14 @@ type Fortnights = Int where 0 <= it < 5
 type ExtraDays = Int where 0 <= it < 3
 type SmallLimit = Int where 0 <= it <= 3
 
-type Step = visit(Record, Place, Fortnights, ExtraDays) | merge(Record, Record) | restart
+data Entry { record: Record, place: Place, fortnights: Fortnights, extra_days: ExtraDays }
+
+fn Entry.day(self) -> Int { @fortnights * 14 + @extra_days }
+
+// Staff name any visit, or else one that some record has, which a drawn entry seldom is.
+type Mistake = any_visit(Entry) | recorded(u8, Record?)
+
+type Step = visit(Entry) | withdraw(Mistake) | merge(Record, Record) | restart
 
 // A merge only relabels records here, and repeats are dropped whenever the ledger is read.
 type Ledger { labels: List<Int> = [0, 1, 2, 3], rows: List<(Int, Int, Int)> = [] }
@@ -33,6 +41,31 @@ fn Ledger.has_room(self, record: Int, day: Int, limit: Int) -> Bool {
   @days_and_places(record).count(seen => day - 29 <= seen.0 <= day) + 1 <= limit
 }
 
+fn Ledger.enter(edit self, record: Int, day: Int, place: Int, limit: Int) -> Outcome {
+  if @days_and_places(record).has((day, place)) { return :already_recorded }
+  if not @has_room(record, day, limit) { return :over_limit }
+  @rows.push((record, day, place))
+  :recorded
+}
+
+fn Ledger.withdraw(edit self, record: Int, day: Int, place: Int) -> Withdrawal {
+  if not @days_and_places(record).has((day, place)) { return :no_such_visit }
+  @rows = @rows.filter(row => (@labels[row.0], row.1, row.2) != (@labels[record], day, place))
+  :withdrawn
+}
+
+// Returns the record, day and place that staff give for a mistake.
+fn Ledger.named(self, mistake: Mistake) -> (Int, Int, Int) {
+  match mistake {
+    :any_visit(entry) => (entry.record, entry.day(), entry.place)
+    :recorded(_, _) if @rows.is_empty() => (0, 0, 0)
+    :recorded(number, other_record) => {
+      (record, day, place) = @rows[Int(number) % @rows.size]
+      (other_record else record, day, place)
+    }
+  }
+}
+
 fn date_of(day: Int) -> Date {
   Date { year: 2027, month: 12, day: 20 }.plus_days(day) else panic("that's in 2027 or 2028")
 }
@@ -46,20 +79,17 @@ test "it agrees with a plain ledger" (limit: SmallLimit, steps: List<Step>) {
   tokens = List.filled_by(4, record => coalition.token("Household {record}", "1 Main St"))
   for step in steps {
     match step {
-      :visit(record, place, fortnights, extra_days) => {
-        day = fortnights * 14 + extra_days
-        has_room = ledger.has_room(record, day, limit)
-        expected: Outcome = if ledger.days_and_places(record).has((day, place)) {
-          :already_recorded
-        } else if has_room {
-          :recorded
-        } else {
-          :over_limit
-        }
-
-        expect coalition.is_allowed(tokens[record], date_of(day)) == has_room
-        expect coalition.record(tokens[record], PantryId(place), date_of(day)) == expected
-        if expected == :recorded { ledger.rows.push((record, day, place)) }
+      :visit(entry) => {
+        (record, day, place) = (entry.record, entry.day(), entry.place)
+        expect coalition.is_allowed(tokens[record], date_of(day))
+          == ledger.has_room(record, day, limit)
+        expect coalition.record(tokens[record], PantryId(place), date_of(day))
+          == ledger.enter(record, day, place, limit)
+      }
+      :withdraw(mistake) => {
+        (record, day, place) = ledger.named(mistake)
+        expect coalition.withdraw(tokens[record], PantryId(place), date_of(day))
+          == ledger.withdraw(record, day, place)
       }
       :restart => coalition = Coalition.restore([9; 16], limit, coalition.save())
       :merge(one, other) => {

@@ -1,7 +1,7 @@
 // Three records that staff might mix up, and a short way to write their visits: "01-07@1" is
 // January 7, 2027, at pantry 1.
 
-import pantry { Coalition, PantryId, Token, Visit }
+import pantry { Coalition, PantryId, Token, Visit, Withdrawal }
 import /helpers { date, key }
 
 pub fn three_records() -> (Token, Token, Token) {
@@ -13,7 +13,7 @@ pub fn three_records() -> (Token, Token, Token) {
   )
 }
 
-pub fn visit_of(text: Str) -> Visit {
+fn visit_of(text: Str) -> Visit {
   pantry = text[6..].to_int() else panic("a test's pantry is a number")
   Visit { date: date("2027-{text[..5]}"), pantry: PantryId(pantry) }
 }
@@ -23,6 +23,11 @@ pub fn enter(edit coalition: Coalition, token: Token, texts: [Str]) {
   for visit in texts.map(visit_of) {
     expect coalition.record(token, visit.pantry, visit.date) == :recorded
   }
+}
+
+pub fn withdraw(edit coalition: Coalition, token: Token, text: Str) -> Withdrawal {
+  visit = visit_of(text)
+  coalition.withdraw(token, visit.pantry, visit.date)
 }
 
 pub fn visits(coalition: Coalition, token: Token) -> List<Text> { written(coalition.visits(token)) }
