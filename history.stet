@@ -37,6 +37,10 @@ pub fn History.add_all(edit self, others: [Visit]) {
 
 pub fn History.remove(edit self, visit: Visit) { @visits.retain(other => other != visit) }
 
+pub fn History.filter(self, is_kept: pure fn(Visit) -> Bool) -> History {
+  History { visits: @visits.filter(is_kept) }
+}
+
 // Counts the visits in the thirty days that end with `last`.
 pub fn count_in_window(visits: [Visit], last: Date) -> Size {
   claim result == visits.count(visit => is_in_window(visit.date, last))

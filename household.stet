@@ -67,3 +67,13 @@ pub fn Household.absorb(edit self, other: Household) {
   @history.add_all(other.history.visits)
   for id, own in other.records { @records[id] = own }
 }
+
+// Returns a record as a household by itself, and leaves this one with the other records' visits.
+pub fn Household.split_off(edit self, id: HouseholdId) -> Household {
+  proved require @records.has(id)
+
+  alone = @history.filter(visit => @owns(id, visit))
+  @records.swap_remove(id)
+  @history = @history.filter(visit => @records.any((_, own) => own.has(visit)))
+  Household.new(alone)
+}

@@ -64,12 +64,34 @@ pub fn Households.merge(edit self, one: HouseholdId, other: HouseholdId) {
   edit joined = @households.get_or_insert(kept, Household.new())
   joined.list_record(kept)
   joined.absorb(moved)
+  redirect(edit @merged_into, retired, kept)
+}
 
-  for _, edit target in @merged_into {
-    if target == retired { target = kept }
+// Makes a record a household by itself. Returns false if it already was.
+pub fn Households.separate(edit self, id: HouseholdId) -> Bool {
+  kept = @kept_id(id)
+  found = @households.get(kept) else return false
+
+  // The household may be kept under the record that leaves, so the rest move to one that stays.
+  staying = found.records.keys().first_where(other => other != id) else return false
+  var rest = found
+  @households.swap_remove(kept)
+  @households[id] = rest.split_off(id)
+  @households[staying] = rest
+
+  redirect(edit @merged_into, kept, staying)
+  @merged_into.swap_remove(staying)
+  @merged_into.swap_remove(id)
+  true
+}
+
+// Points all the records of the household that was kept under `from` at `to`.
+fn redirect(edit merged_into: Map<HouseholdId, HouseholdId>, from: HouseholdId, to: HouseholdId) {
+  for _, edit target in merged_into {
+    if target == from { target = to }
   }
 
-  @merged_into[retired] = kept
+  merged_into[from] = to
 }
 
 // What saves held before they said whose visits a merged household's were.

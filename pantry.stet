@@ -31,6 +31,7 @@ pub type Limit = Int where it >= 0
 pub type Outcome = recorded | already_recorded | over_limit
 
 pub type Withdrawal = withdrawn | no_such_visit
+pub type Separation = separated | not_merged
 
 pub type RestoreError = wrong_key_or_damaged | unknown_format
 
@@ -190,7 +191,8 @@ pub fn Coalition.withdraw(edit self, token: Token, pantry: PantryId, date: Date)
 }
 
 // Makes two records one household, whose history is the union of theirs. The tokens and details of
-// both keep working. The union may be over the limit, and a merge can't be undone.
+// both keep working. The union may be over the limit. Each record keeps its own visits, in case
+// staff separate it.
 pub fn Coalition.merge(edit self, one: Token, other: Token) {
   require @accepts(one) and @accepts(other)
 
@@ -218,6 +220,14 @@ pub fn Coalition.merge(edit self, one: Token, other: Token) {
   claim @limit == old @limit and identical(@issuer, old @issuer)
 
   (reveal @households).merge(household_id(one), household_id(other))
+}
+
+// Makes a record a household by itself, with its own visits. The other records stay one household,
+// with theirs. Either side may be over the limit, and the record may be merged again.
+pub fn Coalition.separate(edit self, token: Token) -> Separation {
+  require @accepts(token)
+
+  if (reveal @households).separate(household_id(token)) { :separated } else { :not_merged }
 }
 
 // Returns every visit and merge, encrypted under the coalition's key, for the caller to store.

@@ -70,6 +70,7 @@ type Call =
   | withdraw
   | merge_first
   | merge_second
+  | separate
   | compare_first
   | compare_second
 
@@ -85,6 +86,7 @@ fn call_with(call: Call, token_key: [u8; 16]) {
     :withdraw => _ = coalition.withdraw(token, north, date("2027-01-07"))
     :merge_first => coalition.merge(token, own)
     :merge_second => coalition.merge(own, token)
+    :separate => _ = coalition.separate(token)
     :compare_first => _ = coalition.is_same_household(token, own)
     :compare_second => _ = coalition.is_same_household(own, token)
   }

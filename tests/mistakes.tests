@@ -4,19 +4,40 @@ import pantry { Coalition, PantryId }
 import /helpers { date, key, north, south }
 import /tests/records { enter, own_visits, three_records, visits, withdraw }
 
-test "a visit belongs to the record that recorded it, and a refused or repeated one to nobody" {
+fn restart_if(restarts: Bool, edit coalition: Coalition) {
+  if restarts {
+    coalition = Coalition.restore(key, coalition.limit, coalition.save())
+  }
+}
+
+test "a visit belongs to the record that recorded it, and goes with it in a separation" {
   var coalition = Coalition.new(key, 3)
   (a, b, _) = three_records()
-  enter(edit coalition, a, ["01-04@1", "01-07@1"])
-  enter(edit coalition, b, ["01-07@1"])
-  if each(true, false) { coalition.merge(a, b) } else { coalition.merge(b, a) }
-  expect coalition.record(b, south, date("2027-01-10")) == :recorded
-  expect coalition.record(b, north, date("2027-01-04")) == :already_recorded
-  expect coalition.record(a, north, date("2027-01-11")) == :over_limit
+  restarts = each(false, true)
+  for (token, visit) in [(a, "01-04@1"), (a, "01-07@1"), (b, "01-07@1")] {
+    enter(edit coalition, token, [visit])
+    restart_if(restarts, edit coalition)
+  }
 
+  if each(true, false) { coalition.merge(a, b) } else { coalition.merge(b, a) }
+  restart_if(restarts, edit coalition)
+  expect coalition.record(b, south, date("2027-01-10")) == :recorded
+  restart_if(restarts, edit coalition)
+  expect coalition.record(b, north, date("2027-01-04")) == :already_recorded
+  restart_if(restarts, edit coalition)
+  expect coalition.record(a, north, date("2027-01-11")) == :over_limit
+  restart_if(restarts, edit coalition)
+
+  expect coalition.record_count(b) == 2
   expect own_visits(coalition, a) == ["01-04@1", "01-07@1"]
   expect own_visits(coalition, b) == ["01-07@1", "01-10@2"]
   expect visits(coalition, a) == ["01-04@1", "01-07@1", "01-10@2"]
+
+  expect coalition.separate(each(a, b)) == :separated
+  restart_if(restarts, edit coalition)
+  expect visits(coalition, a) == ["01-04@1", "01-07@1"]
+  expect visits(coalition, b) == ["01-07@1", "01-10@2"]
+  expect [a, b].all(token => coalition.is_allowed(token, date("2027-01-11")))
 }
 
 test "a household's records are counted once each, with or without visits" {
@@ -67,4 +88,51 @@ test "any of a household's tokens withdraws a visit from all of its records, and
 
   enter(edit coalition, b, ["01-07@1"])
   expect own_visits(coalition, a) == [] and own_visits(coalition, b) == ["01-07@1"]
+}
+
+test "the other records stay one household, even if only the separated one had joined them" {
+  var coalition = Coalition.new(key, 2)
+  (a, b, c) = three_records()
+  enter(edit coalition, a, ["01-04@1"])
+  enter(edit coalition, b, ["01-05@1"])
+  enter(edit coalition, c, ["01-06@1"])
+  coalition.merge(a, b)
+  coalition.merge(a, c)
+
+  expect coalition.separate(a) == :separated
+  expect coalition.record_count(a) == 1 and visits(coalition, a) == ["01-04@1"]
+  expect coalition.is_allowed(a, date("2027-01-07"))
+  expect coalition.is_same_household(b, c)
+  for token in [b, c] {
+    expect coalition.record_count(token) == 2
+    expect visits(coalition, token) == ["01-05@1", "01-06@1"]
+    expect not coalition.is_allowed(token, date("2027-01-07"))
+  }
+
+  expect coalition.separate(a) == :not_merged
+  coalition.merge(a, c)
+  expect coalition.record_count(b) == 3
+  expect visits(coalition, b) == ["01-04@1", "01-05@1", "01-06@1"]
+}
+
+test "separating a record that's alone changes nothing, even if it once wasn't" {
+  var coalition = Coalition.new(key, 1)
+  (a, b, c) = three_records()
+  coalition.merge(a, b)
+  enter(edit coalition, b, ["01-05@1"])
+  expect coalition.separate(each(a, b)) == :separated
+
+  before = coalition.save()
+  expect coalition.separate(each(a, b, c)) == :not_merged
+  expect coalition.save() == before
+}
+
+test "a separation isn't refused when it leaves a record over the limit" {
+  var coalition = Coalition.new(key, 2)
+  (a, b, _) = three_records()
+  enter(edit coalition, a, ["01-04@1", "01-05@1"])
+  coalition.merge(a, b)
+  coalition = Coalition.restore(key, 1, coalition.save())
+  expect coalition.separate(a) == :separated
+  expect visits(coalition, a) == ["01-04@1", "01-05@1"] and visits(coalition, b) == []
 }

@@ -19,9 +19,10 @@ fn Entry.day(self) -> Int { @fortnights * 14 + @extra_days }
 // Staff name any visit, or else one that some record has, which a drawn entry seldom is.
 type Mistake = any_visit(Entry) | recorded(u8, Record?)
 
-type Step = visit(Entry) | withdraw(Mistake) | merge(Record, Record) | restart
+type Step = visit(Entry) | withdraw(Mistake) | merge(Record, Record) | separate(Record) | restart
 
-// A merge only relabels records here, and repeats are dropped whenever the ledger is read.
+// A merge or a separation only relabels records here, and repeats are dropped whenever the ledger
+// is read.
 type Ledger { labels: List<Int> = [0, 1, 2, 3], rows: List<(Int, Int, Int)> = [] }
 
 fn Ledger.days_and_places(self, record: Int) -> Set<(Int, Int)> {
@@ -91,6 +92,11 @@ test "it agrees with a plain ledger" (limit: SmallLimit, steps: List<Step>) {
         expect coalition.withdraw(tokens[record], PantryId(place), date_of(day))
           == ledger.withdraw(record, day, place)
       }
+      :separate(record) => {
+        expect coalition.separate(tokens[record])
+          == if ledger.record_count(record) > 1 { :separated } else { :not_merged }
+        ledger.labels[record] = (ledger.labels.max() else 0) + 1
+      }
       :restart => coalition = Coalition.restore([9; 16], limit, coalition.save())
       :merge(one, other) => {
         coalition.merge(tokens[one], tokens[other])
@@ -103,6 +109,10 @@ test "it agrees with a plain ledger" (limit: SmallLimit, steps: List<Step>) {
       expect numbered(coalition.visits(token)) == ledger.days_and_places(record).keys().sorted()
       expect numbered(coalition.own_visits(token)) == ledger.own_days_and_places(record).sorted()
       expect coalition.record_count(token) == ledger.record_count(record)
+      for other in 0..record {
+        expect coalition.is_same_household(token, tokens[other])
+          == (ledger.labels[record] == ledger.labels[other])
+      }
     }
   }
 }

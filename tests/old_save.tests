@@ -4,6 +4,7 @@ import codec
 import pantry { Coalition, PantryId, Visit }
 import time
 import /helpers { date, key, north }
+import /tests/records { enter, three_records, visits, withdraw }
 
 // The first version of the package wrote this, so don't make it again with a later one. Each of the
 // households below visited its own pantry on 2027-01-07, and the first was merged with Annie Lee.
@@ -78,10 +79,10 @@ fn restored(hex: Str) -> Coalition {
 
 test "an earlier save keeps its merges, and its visits in their order" {
   coalition = restored(merges_hex)
-  records = ["a", "b", "c", "d", "e", "f"].map(name => coalition.token(name, ""))
+  tokens = ["a", "b", "c", "d", "e", "f"].map(name => coalition.token(name, ""))
   (one, other) = (each(0..6), each(0..6))
-  expect coalition.is_same_household(records[one], records[other]) == ((one < 4) == (other < 4))
-  expect coalition.visits(records[one]).map(visit => visit.date.day)
+  expect coalition.is_same_household(tokens[one], tokens[other]) == ((one < 4) == (other < 4))
+  expect coalition.visits(tokens[one]).map(visit => visit.date.day)
     == if one < 4 { [4, 6, 5] } else { [] }
 }
 
@@ -93,4 +94,32 @@ test "each record of a household in an earlier save owns all of its visits" {
     expect coalition.record_count(token) == if at < 4 { 4 } else { 2 }
     expect coalition.own_visits(token) == coalition.visits(token)
   }
+}
+
+// That version wrote this one too. It has A 01-04@1, B 01-05@2 and C 01-06@1, with A and B merged.
+const wrong_merge_hex =
+  "c5a28d8b2dcc354b75d4ab5c31dc17095c9cf3a160aa4c517194ececa3912f891401d5c60f1ac4bd269a0ecf"
+    + "32335fb72a69ec638b660e1cab72df4c82151e19f5823139484a0287169b54241caedcb31d1bd2ce443a59d5"
+    + "4d4388daec67874bc8deaf23552222cd89"
+
+test "a wrong merge in an earlier save is put right by separating and withdrawing" {
+  var coalition = restored(wrong_merge_hex)
+  (a, b, c) = three_records()
+  enter(edit coalition, b, ["01-10@1"])
+  expect coalition.separate(b) == :separated
+  expect visits(coalition, a) == ["01-04@1", "01-05@2"]
+  expect visits(coalition, b) == ["01-04@1", "01-05@2", "01-10@1"]
+  expect visits(coalition, c) == ["01-06@1"]
+
+  expect withdraw(edit coalition, b, "01-04@1") == :withdrawn
+  expect visits(coalition, a) == ["01-04@1", "01-05@2"]
+  expect visits(coalition, b) == ["01-05@2", "01-10@1"]
+}
+
+test "a record that joins a household from an earlier save doesn't come to own its visits" {
+  var coalition = restored(wrong_merge_hex)
+  (a, _, c) = three_records()
+  if each(true, false) { coalition.merge(a, c) } else { coalition.merge(c, a) }
+  expect coalition.separate(c) == :separated
+  expect visits(coalition, a) == ["01-04@1", "01-05@2"] and visits(coalition, c) == ["01-06@1"]
 }
