@@ -33,6 +33,10 @@ pub type Outcome = recorded | already_recorded | over_limit
 pub type Withdrawal = withdrawn | no_such_visit
 pub type Separation = separated | not_merged
 
+// `already_recorded` means that the wrong visit was withdrawn, and the right one was there already.
+// After `no_such_visit` or `over_limit`, nothing has changed.
+pub type Correction = corrected | already_recorded | no_such_visit | over_limit
+
 pub type RestoreError = wrong_key_or_damaged | unknown_format
 
 RestoreError is Shown {
@@ -188,6 +192,35 @@ pub fn Coalition.withdraw(edit self, token: Token, pantry: PantryId, date: Date)
   if not @visits(token).has(visit) { return :no_such_visit }
   (reveal @households).remove(household_id(token), visit)
   :withdrawn
+}
+
+// Withdraws the wrong visit and records the right one, as one step. The right visit is judged with
+// the wrong one gone, and if it's refused, the wrong one stays.
+pub fn Coalition.correct(
+  edit self,
+  wrong_token: Token,
+  wrong_pantry: PantryId,
+  wrong_date: Date,
+  right_token: Token,
+  right_pantry: PantryId,
+  right_date: Date,
+) -> Correction {
+  require @accepts(wrong_token) and @accepts(right_token)
+
+  wrong = Visit { date: wrong_date, pantry: wrong_pantry }
+  right = Visit { date: right_date, pantry: right_pantry }
+  if not @visits(wrong_token).has(wrong) { return :no_such_visit }
+
+  // This is decided first, since recording the wrong visit again wouldn't bring back its owners.
+  is_same = @is_same_household(wrong_token, right_token)
+  remaining = @visits(right_token).filter(visit => not (is_same and visit == wrong))
+  is_repeated = remaining.has(right)
+  if not is_repeated and count_in_window(remaining, right_date) >= @limit { return :over_limit }
+
+  (reveal @households).remove(household_id(wrong_token), wrong)
+  if is_repeated { return :already_recorded }
+  (reveal @households).add(household_id(right_token), right)
+  :corrected
 }
 
 // Makes two records one household, whose history is the union of theirs. The tokens and details of

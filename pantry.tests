@@ -68,6 +68,8 @@ type Call =
   | record_count
   | record
   | withdraw
+  | correct_first
+  | correct_second
   | merge_first
   | merge_second
   | separate
@@ -78,12 +80,15 @@ fn call_with(call: Call, token_key: [u8; 16]) {
   var coalition = Coalition.new(key, 1)
   own = coalition.token("Bo Diaz", "")
   token = Coalition.new(token_key, 1).token("Ann Lee", "12 Elm St")
+  today = date("2027-01-07")
   match call {
     :visits => _ = coalition.visits(token)
     :own_visits => _ = coalition.own_visits(token)
     :record_count => _ = coalition.record_count(token)
-    :record => _ = coalition.record(token, north, date("2027-01-07"))
-    :withdraw => _ = coalition.withdraw(token, north, date("2027-01-07"))
+    :record => _ = coalition.record(token, north, today)
+    :withdraw => _ = coalition.withdraw(token, north, today)
+    :correct_first => _ = coalition.correct(token, north, today, own, north, today)
+    :correct_second => _ = coalition.correct(own, north, today, token, north, today)
     :merge_first => coalition.merge(token, own)
     :merge_second => coalition.merge(own, token)
     :separate => _ = coalition.separate(token)
@@ -193,7 +198,7 @@ test "a save that can't be read is refused, and isn't taken for an empty one" {
 // A token can't cross a port, so a coalition that tasks share is asked by a household's details.
 type SharedCoalition { coalition: Coalition }
 
-shared port Desk = SharedCoalition { is_allowed, record }
+shared port Desk = SharedCoalition { is_allowed, record, move_visit }
 
 fn SharedCoalition.is_allowed(self, name: Str, day: Date) -> Bool fails BlankName {
   @coalition.is_allowed(@coalition.token(name, ""), day)
@@ -202,6 +207,17 @@ fn SharedCoalition.is_allowed(self, name: Str, day: Date) -> Bool fails BlankNam
 fn SharedCoalition.record(edit self, name: Str, pantry: PantryId, day: Date) -> Outcome
     fails BlankName {
   @coalition.record(@coalition.token(name, ""), pantry, day)
+}
+
+fn SharedCoalition.move_visit(
+  edit self,
+  from: Str,
+  to: Str,
+  pantry: PantryId,
+  day: Date,
+) -> Correction fails BlankName {
+  (wrong, right) = (@coalition.token(from, ""), @coalition.token(to, ""))
+  @coalition.correct(wrong, pantry, day, right, pantry, day)
 }
 
 test "when several pantries are told yes at once, only one gets the last visit"
@@ -214,4 +230,19 @@ test "when several pantries are told yes at once, only one gets the last visit"
   })
 
   expect outcomes.count(outcome => outcome == :recorded) == 1
+}
+
+test "when several pantries move a visit to one household at once, the refused ones stay put"
+    with Desk = SharedCoalition { coalition: Coalition.new(key, 1) } {
+  today = date("2027-01-07")
+  answers = tasks.map_index(4, number => {
+    expect Desk.record("Household {number}", PantryId(number), today) == :recorded
+    _ = tasks.sleep(1s)
+    Desk.move_visit("Household {number}", "Ann Lee", PantryId(number), today)
+  })
+
+  expect answers.count(answer => answer == :corrected) == 1
+  for number, answer in answers {
+    expect Desk.is_allowed("Household {number}", today) == (answer == :corrected)
+  }
 }

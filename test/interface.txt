@@ -8,6 +8,7 @@ pub type Limit = Int where it >= 0
 pub type Outcome = recorded | already_recorded | over_limit
 pub type Withdrawal = withdrawn | no_such_visit
 pub type Separation = separated | not_merged
+pub type Correction = corrected | already_recorded | no_such_visit | over_limit
 pub type RestoreError = wrong_key_or_damaged | unknown_format
 RestoreError is Shown
 pub type Coalition { pub readonly limit: Limit, … }
@@ -21,6 +22,7 @@ pub fn Coalition.record_count(self, token: Token) -> Size require @accepts(token
 pub fn Coalition.is_allowed(self, token: Token, date: Date) -> Bool require @accepts(token)
 pub fn Coalition.record(edit self, token: Token, pantry: PantryId, date: Date) -> Outcome require @accepts(token)
 pub fn Coalition.withdraw(edit self, token: Token, pantry: PantryId, date: Date) -> Withdrawal require @accepts(token)
+pub fn Coalition.correct(edit self, wrong_token: Token, wrong_pantry: PantryId, wrong_date: Date, right_token: Token, right_pantry: PantryId, right_date: Date) -> Correction require @accepts(wrong_token) and @accepts(right_token)
 pub fn Coalition.merge(edit self, one: Token, other: Token) require @accepts(one) and @accepts(other)
 pub fn Coalition.separate(edit self, token: Token) -> Separation require @accepts(token)
 pub fn Coalition.save(self) -> List<u8>

@@ -2,7 +2,7 @@
 
 import pantry { Coalition, PantryId }
 import /helpers { date, key, north, south }
-import /tests/records { enter, own_visits, three_records, visits, withdraw }
+import /tests/records { correct, enter, own_visits, three_records, visits, withdraw }
 
 fn restart_if(restarts: Bool, edit coalition: Coalition) {
   if restarts {
@@ -135,4 +135,76 @@ test "a separation isn't refused when it leaves a record over the limit" {
   coalition = Coalition.restore(key, 1, coalition.save())
   expect coalition.separate(a) == :separated
   expect visits(coalition, a) == ["01-04@1", "01-05@1"] and visits(coalition, b) == []
+}
+
+test "a corrected visit is judged with the wrong one gone, and counts from its new date" {
+  var coalition = Coalition.new(key, 1)
+  (a, b, _) = three_records()
+  enter(edit coalition, a, ["01-07@1"])
+  expect correct(edit coalition, (a, "01-07@1"), (a, "01-17@1")) == :corrected
+  expect visits(coalition, a) == ["01-17@1"]
+  expect not coalition.is_allowed(a, date("2027-02-15"))
+  expect coalition.is_allowed(a, date("2027-02-16"))
+
+  expect correct(edit coalition, (a, "01-07@1"), (b, "01-07@1")) == :no_such_visit
+  expect visits(coalition, b) == []
+}
+
+test "a correction to a household at its limit is refused, unless it has that visit already" {
+  var coalition = Coalition.new(key, 1)
+  (a, b, _) = three_records()
+  enter(edit coalition, a, ["01-07@1"])
+  enter(edit coalition, b, ["01-05@2"])
+  expect correct(edit coalition, (a, "01-07@1"), (b, "01-07@1")) == :over_limit
+  expect visits(coalition, a) == ["01-07@1"] and visits(coalition, b) == ["01-05@2"]
+
+  expect correct(edit coalition, (a, "01-07@1"), (b, "01-05@2")) == :already_recorded
+  expect visits(coalition, a) == [] and visits(coalition, b) == ["01-05@2"]
+}
+
+test "a separation doesn't bring back a visit that was withdrawn or corrected" {
+  var coalition = Coalition.new(key, 3)
+  (a, b, _) = three_records()
+  enter(edit coalition, a, ["01-04@1", "01-05@1", "01-07@1"])
+  enter(edit coalition, b, ["01-07@1"])
+  coalition.merge(a, b)
+  expect withdraw(edit coalition, b, "01-04@1") == :withdrawn
+  expect withdraw(edit coalition, b, "01-07@1") == :withdrawn
+  expect correct(edit coalition, (a, "01-05@1"), (b, "01-05@1")) == :corrected
+
+  restart_if(each(false, true), edit coalition)
+  expect coalition.separate(a) == :separated
+  expect visits(coalition, a) == [] and visits(coalition, b) == ["01-05@1"]
+}
+
+test "a refused correction leaves the wrong visit with all the records that had it" {
+  var coalition = Coalition.new(key, 2)
+  (a, b, _) = three_records()
+  enter(edit coalition, a, ["01-07@1", "01-04@1"])
+  enter(edit coalition, b, ["01-07@1", "01-05@1"])
+  coalition.merge(a, b)
+
+  before = coalition.save()
+  expect correct(edit coalition, (a, "01-07@1"), (a, each("01-07@1", "01-08@1"))) == :over_limit
+  expect own_visits(coalition, a) == ["01-04@1", "01-07@1"]
+  expect own_visits(coalition, b) == ["01-05@1", "01-07@1"]
+  expect coalition.save() == before
+}
+
+test "correcting a shared visit to itself leaves it with the right record alone" {
+  var coalition = Coalition.new(key, 1)
+  (a, b, _) = three_records()
+  for token in [a, b] { enter(edit coalition, token, ["01-07@1"]) }
+  coalition.merge(a, b)
+  expect correct(edit coalition, (each(a, b), "01-07@1"), (b, "01-07@1")) == :corrected
+  expect own_visits(coalition, a) == [] and own_visits(coalition, b) == ["01-07@1"]
+}
+
+test "a correction that's already recorded doesn't give the visit to another record" {
+  var coalition = Coalition.new(key, 2)
+  (a, b, c) = three_records()
+  for token in [a, c] { enter(edit coalition, token, ["01-07@1"]) }
+  coalition.merge(a, b)
+  expect correct(edit coalition, (c, "01-07@1"), (b, "01-07@1")) == :already_recorded
+  expect [a, b, c].map(token => own_visits(coalition, token).size) == [1, 0, 0]
 }

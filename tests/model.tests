@@ -1,7 +1,7 @@
 // Compares the package with a plain ledger that's written from the words of SPEC.md and the
 // tickets.
 
-import pantry { Coalition, Outcome, PantryId, Visit, Withdrawal }
+import pantry { Coalition, Correction, Outcome, PantryId, Visit, Withdrawal }
 import time { Date }
 
 // Few records, pantries and days, so that steps often overlap. A day's number is made of whole
@@ -17,9 +17,15 @@ data Entry { record: Record, place: Place, fortnights: Fortnights, extra_days: E
 fn Entry.day(self) -> Int { @fortnights * 14 + @extra_days }
 
 // Staff name any visit, or else one that some record has, which a drawn entry seldom is.
-type Mistake = any_visit(Entry) | recorded(u8, Record?)
+type NamedVisit = any_visit(Entry) | recorded(u8, Record?)
 
-type Step = visit(Entry) | withdraw(Mistake) | merge(Record, Record) | separate(Record) | restart
+type Step =
+  | visit(Entry)
+  | withdraw(NamedVisit)
+  | correct(NamedVisit, NamedVisit)
+  | merge(Record, Record)
+  | separate(Record)
+  | restart
 
 // A merge or a separation only relabels records here, and repeats are dropped whenever the ledger
 // is read.
@@ -55,9 +61,23 @@ fn Ledger.withdraw(edit self, record: Int, day: Int, place: Int) -> Withdrawal {
   :withdrawn
 }
 
-// Returns the record, day and place that staff give for a mistake.
-fn Ledger.named(self, mistake: Mistake) -> (Int, Int, Int) {
-  match mistake {
+fn Ledger.correct(
+  edit self,
+  wrong: (Int, Int, Int),
+  right: (Int, Int, Int),
+  limit: Int,
+) -> Correction {
+  var draft = self
+  if draft.withdraw(wrong.0, wrong.1, wrong.2) == :no_such_visit { return :no_such_visit }
+  outcome = draft.enter(right.0, right.1, right.2, limit)
+  if outcome == :over_limit { return :over_limit }
+  self = draft
+  if outcome == :recorded { :corrected } else { :already_recorded }
+}
+
+// Returns the record, day and place that staff give.
+fn Ledger.named(self, visit: NamedVisit) -> (Int, Int, Int) {
+  match visit {
     :any_visit(entry) => (entry.record, entry.day(), entry.place)
     :recorded(_, _) if @rows.is_empty() => (0, 0, 0)
     :recorded(number, other_record) => {
@@ -87,10 +107,22 @@ test "it agrees with a plain ledger" (limit: SmallLimit, steps: List<Step>) {
         expect coalition.record(tokens[record], PantryId(place), date_of(day))
           == ledger.enter(record, day, place, limit)
       }
-      :withdraw(mistake) => {
-        (record, day, place) = ledger.named(mistake)
+      :withdraw(visit) => {
+        (record, day, place) = ledger.named(visit)
         expect coalition.withdraw(tokens[record], PantryId(place), date_of(day))
           == ledger.withdraw(record, day, place)
+      }
+      :correct(wrong_visit, right_visit) => {
+        (wrong, right) = (ledger.named(wrong_visit), ledger.named(right_visit))
+        answer = coalition.correct(
+          tokens[wrong.0],
+          PantryId(wrong.2),
+          date_of(wrong.1),
+          tokens[right.0],
+          PantryId(right.2),
+          date_of(right.1),
+        )
+        expect answer == ledger.correct(wrong, right, limit)
       }
       :separate(record) => {
         expect coalition.separate(tokens[record])

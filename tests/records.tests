@@ -1,7 +1,7 @@
 // Three records that staff might mix up, and a short way to write their visits: "01-07@1" is
 // January 7, 2027, at pantry 1.
 
-import pantry { Coalition, PantryId, Token, Visit, Withdrawal }
+import pantry { Coalition, Correction, PantryId, Token, Visit, Withdrawal }
 import /helpers { date, key }
 
 pub fn three_records() -> (Token, Token, Token) {
@@ -28,6 +28,11 @@ pub fn enter(edit coalition: Coalition, token: Token, texts: [Str]) {
 pub fn withdraw(edit coalition: Coalition, token: Token, text: Str) -> Withdrawal {
   visit = visit_of(text)
   coalition.withdraw(token, visit.pantry, visit.date)
+}
+
+pub fn correct(edit coalition: Coalition, wrong: (Token, Str), right: (Token, Str)) -> Correction {
+  (from, to) = (visit_of(wrong.1), visit_of(right.1))
+  coalition.correct(wrong.0, from.pantry, from.date, right.0, to.pantry, to.date)
 }
 
 pub fn visits(coalition: Coalition, token: Token) -> List<Text> { written(coalition.visits(token)) }
