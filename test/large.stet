@@ -1,5 +1,5 @@
-// Runs a large city's year through the package, one household's daily visits for thirty years, and
-// names of a million initials or signs.
+// Runs a large city's year through the package, one household's daily visits for thirty years, a
+// household of a thousand records, and names of a million initials or signs.
 
 import pantry { Coalition, PantryId }
 import time { Date }
@@ -33,10 +33,36 @@ fn run_city() {
     coalition.merge(tokens[n + 5], tokens[n + 6])
   }
 
-  restored = Coalition.restore(key, 2, coalition.save())
+  var restored = Coalition.restore(key, 2, coalition.save())
   for n, token in tokens {
     expected = if n % 20 is 5 | 6 { 48 } else { 24 }
     confirm(restored.visits(token).size == expected, "each household has its own visits")
+  }
+
+  // Staff undo half of the merges, and put two of every household's visits right.
+  for n in 0..household_count by 20 {
+    confirm(restored.separate(tokens[n + 5]) == :separated, "a merged record is separated")
+  }
+
+  for n, token in tokens {
+    if n % 20 == 3 { continue }  // Its household's visits were put right through record 0.
+    pantry = PantryId(n % 3)
+    confirm(restored.withdraw(token, pantry, day(0)) == :withdrawn, "a visit is withdrawn")
+    answer = restored.correct(token, pantry, day(10), token, pantry, day(9))
+    confirm(answer == :corrected, "a visit is corrected")
+  }
+
+  restored = Coalition.restore(key, 2, restored.save())
+  for n, token in tokens {
+    confirm(restored.visits(token).size == 23, "each household has one visit fewer")
+    confirm(
+      restored.own_visits(token).size == if n % 20 == 3 { 22 } else { 23 },
+      "so has its record",
+    )
+    confirm(
+      restored.record_count(token) == if n % 20 is 0 | 3 { 2 } else { 1 },
+      "other merges last",
+    )
   }
 }
 
@@ -50,8 +76,34 @@ fn run_long_history() {
   }
 
   coalition.merge(ann, annie)
-  restored = Coalition.restore(key, 30, coalition.save())
+  var restored = Coalition.restore(key, 30, coalition.save())
   confirm(restored.visits(ann).size == 16_500, "every other day's visit is counted once")
+
+  for number in 0..1_000 {
+    answer = restored.correct(ann, PantryId(0), day(number), annie, PantryId(0), day(-1 - number))
+    confirm(answer == :corrected, "an early visit is moved")
+  }
+
+  confirm(restored.separate(ann) == :separated, "a long history is separated")
+  confirm(restored.visits(ann).size == 10_000, "the moved visits have left one record")
+  confirm(restored.visits(annie).size == 11_500, "the other has them all, once each")
+}
+
+fn run_many_records() {
+  var coalition = Coalition.new(key, 1)
+  tokens = List.filled_by(1_000, n => coalition.token("Spelling {n}", ""))
+  for n, token in tokens {
+    _ = coalition.record(token, PantryId(0), day(n))
+    coalition.merge(token, tokens[0])
+  }
+
+  var restored = Coalition.restore(key, 1, coalition.save())
+  for n, token in tokens {
+    confirm(restored.record_count(token) == tokens.size - n, "the rest are still one household")
+    confirm(restored.visits(token).size == tokens.size - n, "they have a visit each")
+    _ = restored.separate(token)
+    confirm(restored.visits(token).map(visit => visit.date) == [day(n)], "each leaves with its own")
+  }
 }
 
 fn run_long_name() {
@@ -68,5 +120,6 @@ fn run_long_name() {
 fn main() {
   run_city()
   run_long_history()
+  run_many_records()
   run_long_name()
 }
