@@ -35,9 +35,20 @@ pub fn History.add_all(edit self, others: [Visit]) {
   for visit in others { @add(visit) }
 }
 
-pub fn History.remove(edit self, visit: Visit) { @visits.retain(other => other != visit) }
+pub fn History.remove(edit self, visit: Visit) {
+  claim @visits == (old @visits).filter(other => other != visit)
+  claim every other: Visit {
+    @visits.has(other) == (other != visit and (old @visits).has(other))
+  }
+
+  @visits.retain(other => other != visit)
+}
 
 pub fn History.filter(self, is_kept: pure fn(Visit) -> Bool) -> History {
+  claim every visit: Visit {
+    result.visits.has(visit) == (@visits.has(visit) and is_kept(visit))
+  }
+
   History { visits: @visits.filter(is_kept) }
 }
 

@@ -35,12 +35,30 @@ pub fn Household.owns(self, id: HouseholdId, visit: Visit) -> Bool {
 pub fn Household.add(edit self, id: HouseholdId, visit: Visit) {
   proved require @records.is_empty() or @records.has(id)
 
+  spec before = old @history.visits
+
+  claim @history.visits == if before.has(visit) { before } else { before + [visit] }
+  claim every other: HouseholdId { @records.has(other) == (old @records).has(other) }
+  claim @records.is_empty() == (old @records).is_empty()
+  claim every other: HouseholdId, any_visit: Visit {
+    if @records.has(other) or other == id {
+      @owns(other, any_visit)
+        == ((old self).owns(other, any_visit) or (other == id and any_visit == visit))
+    }
+  }
+
   @history.add(visit)
   if edit @records.get(id) is some(own) { own.add(visit) }
 }
 
 // Takes a visit from all of the records that have it.
 pub fn Household.remove(edit self, visit: Visit) {
+  claim @history.visits == (old @history.visits).filter(other => other != visit)
+  claim every id: HouseholdId { @records.has(id) == (old @records).has(id) }
+  claim every id: HouseholdId, other: Visit {
+    @owns(id, other) == (other != visit and (old self).owns(id, other))
+  }
+
   @history.remove(visit)
   for _, edit own in @records { own.swap_remove(visit) }
 }
@@ -63,14 +81,55 @@ pub fn Household.list_record(edit self, id: HouseholdId) {
 pub fn Household.absorb(edit self, other: Household) {
   proved require not @records.is_empty() and not other.records.is_empty()
   proved require every id, _ in other.records { not @records.has(id) }
+  claim every visit: Visit {
+    @history.visits.has(visit)
+      == ((old @history.visits).has(visit) or other.history.visits.has(visit))
+  }
+
+  claim every id: HouseholdId {
+    @records.has(id) == ((old @records).has(id) or other.records.has(id))
+  }
+
+  claim every id: HouseholdId, visit: Visit {
+    if (old @records).has(id) { @owns(id, visit) == (old self).owns(id, visit) }
+  }
+
+  claim every id: HouseholdId, visit: Visit {
+    if other.records.has(id) { @owns(id, visit) == other.owns(id, visit) }
+  }
 
   @history.add_all(other.history.visits)
-  for id, own in other.records { @records[id] = own }
+  for id, own in other.records {
+    invariant every listed: HouseholdId {
+      identical(
+        @records.get(listed),
+        if other.records.has(listed) and not _rest.has(listed) {
+          other.records.get(listed)
+        } else {
+          (old @records).get(listed)
+        },
+      )
+    }
+
+    @records[id] = own
+  }
 }
 
 // Returns a record as a household by itself, and leaves this one with the other records' visits.
 pub fn Household.split_off(edit self, id: HouseholdId) -> Household {
   proved require @records.has(id)
+  claim result.records.is_empty()
+  claim every visit: Visit {
+    result.history.visits.has(visit) == (old self).owns(id, visit)
+  }
+
+  claim every other: HouseholdId {
+    @records.has(other) == (other != id and (old @records).has(other))
+  }
+
+  claim every other: HouseholdId, visit: Visit {
+    if @records.has(other) { @owns(other, visit) == (old self).owns(other, visit) }
+  }
 
   alone = @history.filter(visit => @owns(id, visit))
   @records.swap_remove(id)

@@ -47,14 +47,65 @@ pub fn Households.record_count(self, id: HouseholdId) -> Size {
 }
 
 pub fn Households.add(edit self, id: HouseholdId, visit: Visit) {
+  spec before = (old self).visits(id)
+
+  claim identical(@merged_into, old @merged_into)
+  claim every other: HouseholdId {
+    @visits(other)
+      == if @kept_id(other) == @kept_id(id) and not before.has(visit) {
+        before + [visit]
+      } else {
+        (old self).visits(other)
+      }
+  }
+
+  claim every other: HouseholdId, any_visit: Visit {
+    @owns(other, any_visit)
+      == ((old self).owns(other, any_visit) or (other == id and any_visit == visit))
+  }
+
   @households.get_or_insert(@kept_id(id), Household.new()).add(id, visit)
 }
 
 pub fn Households.remove(edit self, id: HouseholdId, visit: Visit) {
+  claim identical(@merged_into, old @merged_into)
+  claim every other: HouseholdId {
+    @visits(other)
+      == if @kept_id(other) == @kept_id(id) {
+        (old self).visits(other).filter(kept => kept != visit)
+      } else {
+        (old self).visits(other)
+      }
+  }
+
+  claim every other: HouseholdId, any_visit: Visit {
+    @owns(other, any_visit)
+      == ((old self).owns(other, any_visit)
+        and not (@kept_id(other) == @kept_id(id) and any_visit == visit))
+  }
+
   if edit @households.get(@kept_id(id)) is some(found) { found.remove(visit) }
 }
 
 pub fn Households.merge(edit self, one: HouseholdId, other: HouseholdId) {
+  spec first = (old self).kept_id(one)
+  spec second = (old self).kept_id(other)
+
+  claim every id: HouseholdId {
+    @kept_id(id) == if (old self).kept_id(id) == second { first } else { (old self).kept_id(id) }
+  }
+
+  claim every id: HouseholdId {
+    if @kept_id(id) != first { @visits(id) == (old self).visits(id) }
+  }
+
+  claim every visit: Visit {
+    @visits(one).has(visit)
+      == ((old self).visits(one).has(visit) or (old self).visits(other).has(visit))
+  }
+
+  claim every id: HouseholdId, visit: Visit { @owns(id, visit) == (old self).owns(id, visit) }
+
   kept = @kept_id(one)
   retired = @kept_id(other)
   if kept == retired { return }
@@ -69,11 +120,31 @@ pub fn Households.merge(edit self, one: HouseholdId, other: HouseholdId) {
 
 // Makes a record a household by itself. Returns false if it already was.
 pub fn Households.separate(edit self, id: HouseholdId) -> Bool {
+  claim result == ((old self).record_count(id) > 1)
+  claim if not result { identical(self, old self) }
+  claim every one: HouseholdId, other: HouseholdId {
+    (@kept_id(one) == @kept_id(other))
+      == ((old self).kept_id(one) == (old self).kept_id(other) and (one == id) == (other == id))
+  }
+
+  claim every other: HouseholdId {
+    if (old self).kept_id(other) != (old self).kept_id(id) {
+      @visits(other) == (old self).visits(other)
+    }
+  }
+
+  claim every other: HouseholdId, visit: Visit {
+    @owns(other, visit) == (old self).owns(other, visit)
+  }
+
   kept = @kept_id(id)
   found = @households.get(kept) else return false
 
   // The household may be kept under the record that leaves, so the rest move to one that stays.
   staying = found.records.keys().first_where(other => other != id) else return false
+  prove found.records.has(staying) and found.records.has(id) and found.records.has(kept)
+  prove every other: HouseholdId { found.records.has(other) == (@kept_id(other) == kept) }
+  spec members = found.records
   var rest = found
   @households.swap_remove(kept)
   @households[id] = rest.split_off(id)
@@ -82,11 +153,41 @@ pub fn Households.separate(edit self, id: HouseholdId) -> Bool {
   redirect(edit @merged_into, kept, staying)
   @merged_into.swap_remove(staying)
   @merged_into.swap_remove(id)
+  prove every other: HouseholdId {
+    @merged_into.get(other)
+      == if other == id or other == staying {
+        none
+      } else if members.has(other) {
+        staying
+      } else {
+        (old @merged_into).get(other)
+      }
+  }
+
+  prove every other: HouseholdId {
+    if not members.has(other) {
+      identical(@households.get(other), (old @households).get(other))
+    }
+  }
+
+  prove @households.get(staying) is some(stayed) and every other: HouseholdId {
+    stayed.records.has(other) == (other != id and members.has(other))
+  }
+
   true
 }
 
 // Points all the records of the household that was kept under `from` at `to`.
 fn redirect(edit merged_into: Map<HouseholdId, HouseholdId>, from: HouseholdId, to: HouseholdId) {
+  claim every id: HouseholdId {
+    merged_into.get(id)
+      == if id == from or (old merged_into).get(id) == from {
+        to
+      } else {
+        (old merged_into).get(id)
+      }
+  }
+
   for _, edit target in merged_into {
     if target == from { target = to }
   }
