@@ -43,7 +43,41 @@ pub fn Households.owns(self, id: HouseholdId, visit: Visit) -> Bool {
 }
 
 pub fn Households.record_count(self, id: HouseholdId) -> Size {
+  claim result == @record_ids(id).size
+
   if @households.get(@kept_id(id)) is some(found) { max(found.records.size, 1) } else { 1 }
+}
+
+// The ids of a household's records, once each.
+pub spec fn Households.record_ids(self, id: HouseholdId) -> [HouseholdId] {
+  claim result.all_distinct(other => other)
+  claim every other: HouseholdId { result.has(other) == (@kept_id(other) == @kept_id(id)) }
+
+  if @households.get(@kept_id(id)) is some(found) and not found.records.is_empty() {
+    found.records.keys()
+  } else {
+    [id]
+  }
+}
+
+// One of the records that a household's visit belongs to. There always is one.
+pub spec fn Households.owner(self, id: HouseholdId, visit: Visit) -> HouseholdId {
+  claim @kept_id(result) == @kept_id(id)
+  claim @owns(result, visit) == @visits(id).has(visit)
+
+  @record_ids(id).first_where(record => @owns(record, visit)) else id
+}
+
+// What's read back from a save gives the same answers about a record.
+pub proof fn copies_agree(original: Households, id: HouseholdId) {
+  claim every copied: Households {
+    if bytes.is_copy<Households>(copied, original) {
+      copied.kept_id(id) == original.kept_id(id)
+        and copied.visits(id) == original.visits(id)
+        and copied.record_count(id) == original.record_count(id)
+        and every visit: Visit { copied.owns(id, visit) == original.owns(id, visit) }
+    }
+  }
 }
 
 pub fn Households.add(edit self, id: HouseholdId, visit: Visit) {
@@ -204,20 +238,31 @@ type HouseholdsV1 {
 pub HouseholdsV1 is Bytes
 
 // Returns the same households, in which each record owns all of its household's visits.
-fn HouseholdsV1.with_shared_visits(take self) -> Households {
-  HouseholdsV1 { histories, merged_into } = take self
+fn HouseholdsV1.with_shared_visits(self) -> Households {
+  claim identical(result.merged_into, @merged_into)
+  claim every id: HouseholdId { result.visits(id) == @visits_under(result.kept_id(id)) }
+  claim every id: HouseholdId, visit: Visit {
+    result.owns(id, visit) == result.visits(id).has(visit)
+  }
+
   var households = Map<HouseholdId, Household>()
-  for id, history in take histories {
+  for id, history in @histories {
     invariant every kept, found in households {
-      not merged_into.has(kept) and found.records.is_empty()
+      not @merged_into.has(kept)
+        and found.records.is_empty()
+        and found.history.visits == @visits_under(kept)
+    }
+
+    invariant every kept, _ in @histories {
+      _rest.has(kept) or @merged_into.has(kept) or households.has(kept)
     }
 
     // No version left a history under a merged id, or would have read one.
-    if not merged_into.has(id) { households[id] = Household.new(history) }
+    if not @merged_into.has(id) { households[id] = Household.new(history) }
   }
 
-  for id, kept in merged_into {
-    invariant every done, under in merged_into {
+  for id, kept in @merged_into {
+    invariant every done, under in @merged_into {
       _rest.has(done)
         or (households.get(under) is some(found)
           and found.records.has(done)
@@ -225,8 +270,16 @@ fn HouseholdsV1.with_shared_visits(take self) -> Households {
     }
 
     invariant every under, found in households {
-      not merged_into.has(under)
-        and every listed, _ in found.records { listed == under or merged_into.get(listed) == under }
+      not @merged_into.has(under) and every listed, _ in found.records {
+        listed == under or @merged_into.get(listed) == under
+      }
+    }
+
+    invariant every under, _ in @histories { @merged_into.has(under) or households.has(under) }
+    invariant every under, found in households {
+      found.history.visits == @visits_under(under) and every record: HouseholdId, visit: Visit {
+        found.owns(record, visit) == found.history.visits.has(visit)
+      }
     }
 
     edit merged = households.get_or_insert(kept, Household.new())
@@ -234,5 +287,9 @@ fn HouseholdsV1.with_shared_visits(take self) -> Households {
     merged.list_record(id)
   }
 
-  Households { households, merged_into }
+  Households { households, merged_into: @merged_into }
+}
+
+spec fn HouseholdsV1.visits_under(self, kept: HouseholdId) -> [Visit] {
+  if @histories.get(kept) is some(found) { found.visits } else { [] }
 }

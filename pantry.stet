@@ -125,6 +125,8 @@ pub fn Coalition.visits(self, token: Token) -> [Visit] {
 // the record whose token recorded it, and to several if each had it when they were merged.
 pub fn Coalition.own_visits(self, token: Token) -> List<Visit> {
   require @accepts(token)
+  claim history.has_no_repeats(result)
+  claim every visit: Visit { result.has(visit) == @owns(token, visit) }
 
   @visits(token).filter(visit => (reveal @households).owns(household_id(token), visit))
 }
@@ -132,6 +134,9 @@ pub fn Coalition.own_visits(self, token: Token) -> List<Visit> {
 // Returns how many records a household has, counting this token's and any with no visits.
 pub fn Coalition.record_count(self, token: Token) -> Size {
   require @accepts(token)
+
+  // These are distinct, and are the ids of all the household's records and no others.
+  claim result == opened(@households).record_ids(household_id(token)).size
 
   (reveal @households).record_count(household_id(token))
 }
@@ -172,6 +177,13 @@ pub fn Coalition.record(edit self, token: Token, pantry: PantryId, date: Date) -
     if @accepts(one) and @accepts(other) {
       @is_same_household(one, other) == (old self).is_same_household(one, other)
     }
+  }
+
+  // Only a recorded visit gets an owner, which is this token's record.
+  claim every other: Token, visit: Visit {
+    @owns(other, visit)
+      == ((old self).owns(other, visit)
+        or (result == :recorded and is_same_record(other, token) and visit == entry))
   }
 
   claim @limit == old @limit and identical(@issuer, old @issuer)
@@ -250,6 +262,7 @@ pub fn Coalition.merge(edit self, one: Token, other: Token) {
     }
   }
 
+  claim every token: Token, visit: Visit { @owns(token, visit) == (old self).owns(token, visit) }
   claim @limit == old @limit and identical(@issuer, old @issuer)
 
   (reveal @households).merge(household_id(one), household_id(other))
@@ -299,6 +312,31 @@ spec fn Coalition.is_either(self, token: Token, one: Token, other: Token) -> Boo
 
   @is_same_household(token, one) or @is_same_household(token, other)
 }
+
+// Whether a visit belongs to this token's record, as `own_visits` shows it.
+internal spec fn Coalition.owns(self, token: Token, visit: Visit) -> Bool {
+  opened(@households).owns(household_id(token), visit)
+}
+
+internal spec fn is_same_record(one: Token, other: Token) -> Bool {
+  household_id(one) == household_id(other)
+}
+
+// A household has exactly the visits that belong to its records.
+internal proof fn visits_are_owned(coalition: Coalition, token: Token, visit: Visit) {
+  require coalition.accepts(token)
+  claim coalition.visits(token).has(visit) == any record: Token {
+    coalition.accepts(record)
+      and coalition.is_same_household(record, token)
+      and coalition.owns(record, visit)
+  }
+
+  owner = tokens.with_id(token, opened(coalition.households).owner(household_id(token), visit))
+  prove coalition.accepts(owner) and coalition.is_same_household(owner, token)
+  prove coalition.owns(owner, visit) == coalition.visits(token).has(visit)
+}
+
+internal spec fn Coalition.all_households(self) -> Households { opened(@households) }
 
 spec fn is_union(all: [Visit], first: [Visit], second: [Visit]) -> Bool {
   every visit: Visit { all.has(visit) == (first.has(visit) or second.has(visit)) }

@@ -5,8 +5,9 @@ must be proved
 
 import time { Date }
 import ./history { has_no_repeats, is_in_window }
+import ./households { copies_agree }
 import ./pantry { Coalition, Limit, PantryId, Token, Visit }
-import ./token as tokens { is_made_under }
+import ./token as tokens { household_id, is_made_under }
 
 pub data Entry { token: Token, pantry: PantryId, date: Date }
 
@@ -72,7 +73,8 @@ pub fn merge_then_ask(edit coalition: Coalition, one: Token, other: Token, date:
   coalition.is_allowed(one, date)
 }
 
-// A restart always succeeds, and loses no token, visit or merge. Only the limit may change.
+// A restart always succeeds, and loses no token, visit or merge, nor whose visits are whose. Only
+// the limit may change.
 pub proof fn restart_loses_nothing(
   before: Coalition,
   key: [u8; 16],
@@ -90,6 +92,12 @@ pub proof fn restart_loses_nothing(
     after.visits(one) == before.visits(one)
       and after.is_same_household(one, other) == before.is_same_household(one, other)
   }
+
+  claim if before.accepts(one) { after.record_count(one) == before.record_count(one) }
+  claim every visit: Visit { after.owns(one, visit) == before.owns(one, visit) }
+
+  copies_agree(before.all_households(), household_id(one))
+  copies_agree(before.all_households(), household_id(other))
 }
 
 // A household that has stayed away for the last thirty days is never turned away.

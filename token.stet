@@ -68,6 +68,11 @@ pub spec fn stands_for(token: Token, key: [u8; 16], standard: [u8]) -> Bool {
   is_made_under(token, key) and u64(opened(token.household)) == keyed_hash(key, standard)
 }
 
+// The token that the same coalition gives to another record.
+pub spec fn with_id(token: Token, id: HouseholdId) -> Token {
+  Token { ..token, household: Opaque(id) }
+}
+
 // Earlier saves are filed under SipHash-2-4, so no other hash would find their households.
 spec fn keyed_hash(key: [u8; 16], input: [u8]) -> u64 { siphash.siphash_spec(key, input, 2, 4) }
 
