@@ -14,7 +14,7 @@ import ./cipher
 import ./details
 import ./history { count_in_window, is_in_window }
 import ./households { Households }
-import ./token as tokens { Issuer, household_id, is_made_under, stands_for }
+import ./token as tokens { HouseholdId, Issuer, household_id, is_made_under, stands_for }
 
 // Stands for a household. It can be copied and passed around, but not opened, printed or compared.
 pub type Token = tokens.Token
@@ -200,6 +200,27 @@ pub fn Coalition.record(edit self, token: Token, pantry: PantryId, date: Date) -
 pub fn Coalition.withdraw(edit self, token: Token, pantry: PantryId, date: Date) -> Withdrawal {
   require @accepts(token)
 
+  spec mistake = Visit { date, pantry }
+
+  claim (result == :withdrawn) == (old self).visits(token).has(mistake)
+  claim if result == :no_such_visit { identical(self, old self) }
+
+  // The visit leaves this household and all of its records, and nothing else changes.
+  claim every other: Token {
+    if @accepts(other) {
+      @visits(other) == (old self).visits_without(other, token, mistake)
+    }
+  }
+
+  claim every other: Token, visit: Visit {
+    if @accepts(other) {
+      @owns(other, visit) == (old self).owns_without(other, visit, token, mistake)
+    }
+  }
+
+  claim has_same_merges(self, old self)
+  claim @limit == old @limit and identical(@issuer, old @issuer)
+
   visit = Visit { date, pantry }
   if not @visits(token).has(visit) { return :no_such_visit }
   (reveal @households).remove(household_id(token), visit)
@@ -218,6 +239,48 @@ pub fn Coalition.correct(
   right_date: Date,
 ) -> Correction {
   require @accepts(wrong_token) and @accepts(right_token)
+
+  spec mistake = Visit { date: wrong_date, pantry: wrong_pantry }
+  spec entry = Visit { date: right_date, pantry: right_pantry }
+  spec judged = (old self).visits_without(right_token, wrong_token, mistake)
+  spec is_withdrawn = result is :corrected | :already_recorded
+
+  claim result
+    == if not (old self).visits(wrong_token).has(mistake) {
+      :no_such_visit
+    } else if judged.has(entry) {
+      :already_recorded
+    } else if judged.count(visit => is_in_window(visit.date, right_date)) + 1 <= @limit {
+      :corrected
+    } else {
+      :over_limit
+    }
+
+  claim if not is_withdrawn { identical(self, old self) }
+
+  // Otherwise the wrong visit is withdrawn, a corrected one goes to the right record, and nothing
+  // else changes.
+  claim every other: Token {
+    if is_withdrawn and @accepts(other) {
+      @visits(other)
+        == if result == :corrected and @is_same_household(other, right_token) {
+          judged + [entry]
+        } else {
+          (old self).visits_without(other, wrong_token, mistake)
+        }
+    }
+  }
+
+  claim every other: Token, visit: Visit {
+    if is_withdrawn and @accepts(other) {
+      @owns(other, visit)
+        == ((old self).owns_without(other, visit, wrong_token, mistake)
+          or (result == :corrected and is_same_record(other, right_token) and visit == entry))
+    }
+  }
+
+  claim has_same_merges(self, old self)
+  claim @limit == old @limit and identical(@issuer, old @issuer)
 
   wrong = Visit { date: wrong_date, pantry: wrong_pantry }
   right = Visit { date: right_date, pantry: right_pantry }
@@ -272,6 +335,27 @@ pub fn Coalition.merge(edit self, one: Token, other: Token) {
 // with theirs. Either side may be over the limit, and the record may be merged again.
 pub fn Coalition.separate(edit self, token: Token) -> Separation {
   require @accepts(token)
+  claim (result == :separated) == ((old self).record_count(token) > 1)
+  claim if result == :not_merged { identical(self, old self) }
+
+  // This record is parted from the rest, and no others are joined or split.
+  claim every a: Token, b: Token {
+    if @accepts(a) and @accepts(b) {
+      @is_same_household(a, b)
+        == ((old self).is_same_household(a, b)
+          and is_same_record(a, token) == is_same_record(b, token))
+    }
+  }
+
+  // Every record keeps its own visits, which by `visits_are_owned` settles what each side has.
+  claim every other: Token, visit: Visit { @owns(other, visit) == (old self).owns(other, visit) }
+  claim every other: Token {
+    if @accepts(other) and not (old self).is_same_household(other, token) {
+      @visits(other) == (old self).visits(other)
+    }
+  }
+
+  claim @limit == old @limit and identical(@issuer, old @issuer)
 
   if (reveal @households).separate(household_id(token)) { :separated } else { :not_merged }
 }
@@ -320,6 +404,36 @@ internal spec fn Coalition.owns(self, token: Token, visit: Visit) -> Bool {
 
 internal spec fn is_same_record(one: Token, other: Token) -> Bool {
   household_id(one) == household_id(other)
+}
+
+// What a household's visits would be, once the household of `named` had withdrawn a mistake.
+spec fn Coalition.visits_without(self, token: Token, named: Token, mistake: Visit) -> [Visit] {
+  require @accepts(token) and @accepts(named)
+
+  if @is_same_household(token, named) {
+    @visits(token).filter(visit => visit != mistake)
+  } else {
+    @visits(token)
+  }
+}
+
+// Whether a visit would still belong to a record, after that withdrawal.
+spec fn Coalition.owns_without(
+  self,
+  token: Token,
+  visit: Visit,
+  named: Token,
+  mistake: Visit,
+) -> Bool {
+  require @accepts(token) and @accepts(named)
+
+  @owns(token, visit) and not (visit == mistake and @is_same_household(token, named))
+}
+
+spec fn has_same_merges(after: Coalition, before: Coalition) -> Bool {
+  every id: HouseholdId {
+    opened(after.households).kept_id(id) == opened(before.households).kept_id(id)
+  }
 }
 
 // A household has exactly the visits that belong to its records.
