@@ -6,7 +6,9 @@ must be proved
 import time { Date }
 import ./history { has_no_repeats, is_in_window }
 import ./households { copies_agree }
-import ./pantry { Coalition, Limit, PantryId, Token, Visit }
+import ./pantry {
+  Coalition, Correction, Limit, PantryId, Token, Visit, is_same_record, visits_are_owned,
+}
 import ./token as tokens { household_id, is_made_under }
 
 pub data Entry { token: Token, pantry: PantryId, date: Date }
@@ -71,6 +73,63 @@ pub fn merge_then_ask(edit coalition: Coalition, one: Token, other: Token, date:
   proof subset_counts_no_more(first, coalition.visits(one), date)
   proof subset_counts_no_more(second, coalition.visits(one), date)
   coalition.is_allowed(one, date)
+}
+
+// After a separation, each side has exactly the visits that belonged to its records, so nobody is
+// charged for a stranger's visit, and no visit is lost.
+pub fn separate_from(edit coalition: Coalition, leaving: Token, staying: Token, visit: Visit) {
+  require coalition.accepts(leaving) and coalition.accepts(staying)
+  require coalition.is_same_household(leaving, staying)
+  proved require not is_same_record(leaving, staying)
+
+  spec before = old coalition
+
+  claim not coalition.is_same_household(leaving, staying)
+  claim coalition.visits(leaving).has(visit) == before.owns(leaving, visit)
+  claim coalition.visits(staying).has(visit) == any record: Token {
+    before.accepts(record)
+      and before.is_same_household(record, leaving)
+      and not is_same_record(record, leaving)
+      and before.owns(record, visit)
+  }
+
+  claim before.visits(leaving).has(visit)
+    == (coalition.visits(leaving).has(visit) or coalition.visits(staying).has(visit))
+
+  proof visits_are_owned(coalition, leaving, visit)
+  _ = coalition.separate(leaving)
+  proof visits_are_owned(coalition, leaving, visit)
+  proof visits_are_owned(coalition, staying, visit)
+}
+
+// A withdrawn visit doesn't come back to any of the household's records, whichever is separated.
+pub fn withdraw_then_separate(
+  edit coalition: Coalition,
+  entry: Entry,
+  leaving: Token,
+  asked: Token,
+) {
+  require coalition.accepts(entry.token) and coalition.accepts(leaving) and coalition.accepts(asked)
+  require coalition.is_same_household(asked, entry.token)
+
+  spec mistake = Visit { date: entry.date, pantry: entry.pantry }
+
+  claim not coalition.visits(asked).has(mistake)
+
+  _ = coalition.withdraw(entry.token, entry.pantry, entry.date)
+  _ = coalition.separate(leaving)
+  proof visits_are_owned(coalition, asked, mistake)
+}
+
+// A correction is no way around the limit, in the thirty days that end with the right visit.
+pub fn correct_entry(edit coalition: Coalition, wrong: Entry, right: Entry) -> Correction {
+  require coalition.accepts(wrong.token) and coalition.accepts(right.token)
+  claim if result == :corrected {
+    coalition.visits(right.token).count(visit => is_in_window(visit.date, right.date))
+      <= coalition.limit
+  }
+
+  coalition.correct(wrong.token, wrong.pantry, wrong.date, right.token, right.pantry, right.date)
 }
 
 // A restart always succeeds, and loses no token, visit or merge, nor whose visits are whose. Only
