@@ -27,11 +27,16 @@ fn main() {
 
 | Call | What it does |
 |-|-|
-| `token(name, address)` | Returns a household's token. The next section says which spellings are alike. It fails if the name is blank, but the address may be. |
+| `token(name, address)` | Returns a household's token. A section below says which spellings are alike. It fails if the name is blank, but the address may be. |
 | `is_allowed(token, date)` | Says whether there's room for one more visit, on days d−29 through d. |
 | `record(token, pantry, date)` | Makes that check, and records the visit if it passes. The same pantry on the same day counts once. |
-| `merge(one, other)` | Makes two records one household, for good. Both tokens keep working. |
+| `merge(one, other)` | Makes two records one household, until staff separate one. Both tokens keep working. |
+| `withdraw(token, pantry, date)` | Takes a visit from a household and all of its records, given any of its tokens. It answers `withdrawn` or `no_such_visit`. |
+| `correct(token, pantry, date, token, pantry, date)` | Withdraws the first visit and records the second, as one step. The next section gives its answers. |
+| `separate(token)` | Makes a record a household by itself, with its own visits. The others stay one household, with theirs. It answers `separated` or `not_merged`. |
 | `visits(token)` | Returns a household's visits, each a date and a pantry. |
+| `own_visits(token)` | Returns the visits that belong to this token's record. |
+| `record_count(token)` | Returns how many records the household has, counting this one and any with no visits. |
 | `is_same_household(one, other)` | Says whether two tokens share a history. |
 | `accepts(token)` | Says whether a token was made under this key. The other calls panic on one that wasn't. |
 | `save()`, `Coalition.restore(key, limit, saved)` | Turns all visits and merges into encrypted bytes for you to store, and back. |
@@ -43,6 +48,44 @@ demo/main.stet shows a merge.
 
 A visit that's entered late is judged only by the thirty days that end with it, so it can put a later
 window over the limit. NOTES.md has the other rules.
+
+## Putting a mistake right
+A record is one name and address, in all the spellings that are alike. A household is one record, or
+several that were merged. A visit belongs to the record whose token recorded it, and to several if
+each had it when they were merged. The limit counts the whole household's visits.
+
+Here staff undo a wrong merge, and then move a visit that was entered for the wrong neighbor:
+
+```stet
+ann = coalition.token("Ann Lee", "12 Elm St")
+anne = coalition.token("Anne Lee", "12 Elm St")
+monday = Date { year: 2027, month: 1, day: 4 }
+tuesday = Date { year: 2027, month: 1, day: 5 }
+
+coalition.merge(ann, anne)  // A mistake, since they're two families.
+_ = coalition.record(ann, PantryId(1), monday)
+_ = coalition.record(ann, PantryId(1), tuesday)  // Another, since it was Anne who came.
+
+// Look first. This prints "2 records, 2 own visits".
+Console.print("{coalition.record_count(ann)} records, {coalition.own_visits(ann).size} own visits")
+_ = coalition.separate(ann)  // Ann has both visits, and Anne has none.
+
+match coalition.correct(ann, PantryId(1), tuesday, anne, PantryId(1), tuesday) {
+  :corrected => Console.print("Moved.")  // They now have one each.
+  :already_recorded => Console.print("Anne had that visit, so Ann's is just withdrawn.")
+  :over_limit => Console.print("Anne is at the limit. Nothing has changed.")
+  :no_such_visit => Console.print("Ann has no such visit. Nothing has changed.")
+}
+```
+
+The right visit is judged with the wrong one gone, by the thirty days that end with it. A separation
+is never refused for the limit, and the record may be merged again.
+
+**Earlier saves don't say whose visits a merged household's were.** They still open, with the same
+households and visits, but each record of a merged household owns all that the household had in that
+save. So after a separation both sides have those visits, and staff can withdraw the extra ones.
+Separate first, since a withdrawal takes a visit from all of a household's records. An earlier
+version of the package can't read this one's saves.
 
 ## Which spellings are one household
 - Case doesn't matter, except that Turkish ı and İ aren't paired with I and i.
@@ -79,24 +122,40 @@ Letters don't join across the name and the address.
 ## What's proved
 - A visit is allowed exactly when the household's visits on days d−29 through d, counting this one,
   don't exceed the limit. It's recorded exactly when it's allowed and isn't there already.
-- Recording adds that one visit to that one household. A refused or repeated entry changes nobody's
-  visits.
+- Recording adds that one visit to that one household, and it belongs to that token's record alone. A
+  refused or repeated entry changes nobody's visits.
 - A household that's within the limit in every thirty days stays so when a visit is recorded, unless
   it already has a later one. So however many visits a new coalition is offered in date order, no
-  household goes over the limit. A merge, or a restart with a lower limit, can leave one over it.
+  household goes over the limit. A merge, a correction that's dated before another visit, or a
+  restart with a lower limit can leave one over it.
 - With a limit of 1 or more, a household whose visits are all at least thirty days old is allowed.
 - After a merge, every token of either record has the union of both histories, with a same-day visit
-  at the same pantry counted once. Other households are left alone, and no later visit or merge
-  splits a merged one.
+  at the same pantry counted once. Each record keeps its own visits. Other households are left
+  alone, and no call but `separate` splits a merged one.
 - A merge never allows a visit that either record would have been refused.
+- A household has exactly the visits that belong to its records. `own_visits` gives a record's own,
+  once each, and `record_count` counts exactly the household's records.
+- A visit is withdrawn exactly when the household has it. It leaves that household and all of its
+  records, and nothing else changes. A separation doesn't bring it back.
+- A correction gives each of its four answers exactly when it should, with the right visit judged as
+  if the wrong one were gone. After `no_such_visit` or `over_limit`, nothing has changed. Otherwise
+  the wrong visit is withdrawn, a corrected one belongs to the right token's record alone, and
+  nothing else changes. The thirty days that end with a corrected visit are within the limit.
+- A record is separated exactly when its household has another, and otherwise nothing changes. The
+  other records stay one household, each side has exactly the visits that belong to its records, and
+  none is lost. Other households are left alone.
 - A new coalition has no visits or merges. A token holds the SipHash of the whole standard spelling
   under the coalition's key, and details are refused only if they have no such spelling. A coalition
   accepts exactly the tokens that carry its key's fingerprint.
 - A token holds that hash and that fingerprint and nothing else, so it keeps no name or address.
-- Restoring a save under its own key always succeeds, and takes the limit that it's given. It accepts
-  the same tokens as before, and each has the same visits and merges.
-- A save of any size is the encoded visits and merges and nothing else, encrypted in the format that
-  cipher.stet states. Bytes that weren't encrypted that way under the key are refused.
+- Restoring a save under its own key always succeeds, and takes the limit that it's given. It
+  accepts the same tokens as before, and each has the same visits, own visits and merges. So a
+  restart doesn't bring back a withdrawn visit.
+- Converting an earlier save's households keeps their visits and merges, and each record then owns
+  all of its household's visits. Reading that save's bytes is only tested.
+- A save of any size is the encoded visits, their owners and the merges and nothing else, encrypted
+  in the format that cipher.stet states. Bytes that weren't encrypted that way under the key are
+  refused.
 - The package can't panic, unless it's given another coalition's token or a negative limit.
 
 The proofs rely on Stet's own libraries, including its calendar, and assume that memory doesn't run
@@ -114,12 +173,14 @@ out. They stop at the standard spelling, and say nothing about how hard a hash o
 - **Only tested:** which spellings are one household, which are two and which names are blank, that
   earlier saves still find their households (but for the exceptions in rule 12 of NOTES.md), that a
   save doesn't show a derived key or repeat its key stream, and that tasks can share a coalition.
-  100,000 households with 2.4 million visits and 10,000 merges took about 3 seconds and 160 MB.
+  100,000 households with 2.4 million visits and 10,000 merges took about 3 seconds and 200 MB.
 - **Left to chance:** a token holds a 64-bit SipHash, so among 100,000 households, the odds that any
   two share one are about 1 in 4 billion. A key's fingerprint has 64 bits too.
-- **Not hidden:** a save's size, which tells roughly how many households and visits there are, and
-  whether two saves are the same. If you save after each visit, the sizes show which were first
-  visits. Nor can `restore` tell an older save from the latest one.
+- **Not hidden:** a save's size, which tells roughly how many households, merges and visits there
+  are, and whether two saves are the same. If you save after each change, the sizes show which
+  visits were first visits or a merged household's, which changes were withdrawals, merges or
+  separations, and roughly how many visits those involved. Nor can `restore` tell an older save from
+  the latest one.
 - **Open to guesses:** whoever has the key, or can just call the `Coalition`, can test a guess at who a
   token stands for, and can look up the visits of anyone whose name and address they know.
 - **Not reviewed:** no cryptographer has read Stet's SipHash and SHA-256, or cipher.stet.

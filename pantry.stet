@@ -360,7 +360,8 @@ pub fn Coalition.separate(edit self, token: Token) -> Separation {
   if (reveal @households).separate(household_id(token)) { :separated } else { :not_merged }
 }
 
-// Returns every visit and merge, encrypted under the coalition's key, for the caller to store.
+// Returns every visit and merge, and whose visits are whose, encrypted under the coalition's key
+// for the caller to store.
 pub fn Coalition.save(self) -> List<u8> {
   claim is_save_of(result, opened(@key), opened(@households))
 

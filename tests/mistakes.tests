@@ -208,3 +208,21 @@ test "a correction that's already recorded doesn't give the visit to another rec
   expect correct(edit coalition, (c, "01-07@1"), (b, "01-07@1")) == :already_recorded
   expect [a, b, c].map(token => own_visits(coalition, token).size) == [1, 0, 0]
 }
+
+test "two families that were wrongly merged lose half their visits, until they're separated" {
+  var coalition = Coalition.new(key, 2)
+  (a, b, _) = three_records()
+  coalition.merge(a, b)
+  is_put_right = each(false, true)
+  if is_put_right { expect coalition.separate(b) == :separated }
+
+  var refused = 0
+  for round in 0..24 {
+    day = date("2027-01-07").plus_days(round * 15) else panic("that's in 2027")
+    for (token, place) in [(a, north), (b, south)] {
+      if coalition.record(token, place, day) == :over_limit { refused += 1 }
+    }
+  }
+
+  expect refused == if is_put_right { 0 } else { 24 }
+}
