@@ -176,9 +176,12 @@ pub fn Households.separate(edit self, id: HouseholdId) -> Bool {
 
   // The household may be kept under the record that leaves, so the rest move to one that stays.
   staying = found.records.keys().first_where(other => other != id) else return false
+
+  // The household lists exactly the records that lead to it.
   prove found.records.has(staying) and found.records.has(id) and found.records.has(kept)
   prove every other: HouseholdId { found.records.has(other) == (@kept_id(other) == kept) }
   spec members = found.records
+
   var rest = found
   @households.swap_remove(kept)
   @households[id] = rest.split_off(id)
@@ -187,6 +190,8 @@ pub fn Households.separate(edit self, id: HouseholdId) -> Bool {
   redirect(edit @merged_into, kept, staying)
   @merged_into.swap_remove(staying)
   @merged_into.swap_remove(id)
+
+  // The records that stay now lead to a household that lists just them, and no others have moved.
   prove every other: HouseholdId {
     @merged_into.get(other)
       == if other == id or other == staying {
