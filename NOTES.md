@@ -1,7 +1,12 @@
 # Notes
 
 ## Open questions
-None.
+- Should clearing also forget the merges of a household that has no visits left? The ticket on
+  clearing says that a household with no visits is forgotten, and is like one that has never come.
+  But it changes only rule 17, and rule 5 says that merged records stay one household until staff
+  separate one. Forgetting the merge would give a family that comes back a limit for each of its
+  records. So rule 5 wins: a merged household loses its old visits but stays merged, and its records
+  still take room in a save. To have one forgotten, staff can separate its records and clear again.
 
 ## Rules that must always hold
 1. A visit on day d is allowed exactly when the household's visits on days d−29 through d, counting
@@ -34,8 +39,9 @@ None.
     if each had it when they were merged. A refused or repeated entry gives it to nobody.
 16. After a separation, each side has exactly the visits that belong to its records. None is lost or
     invented, whatever the order of the merges.
-17. A visit is never removed, however old, unless staff withdraw or correct it. It then leaves all of
-    the household's records, and never comes back through a separation or a save and restore.
+17. A visit is never removed, however old, unless staff withdraw, correct or clear it. It then leaves
+    all of the household's records, and never comes back through a separation or a save and restore.
+    It no longer counts, even against a late entry, and it may be recorded again.
 18. A correction is a withdrawal and then an entry, as one step, so the right visit is judged with
     the wrong one gone. If the wrong one isn't there, or the right one is refused, nothing changes.
 19. Withdrawing, correcting and separating change no household but those named.
@@ -43,6 +49,13 @@ None.
     records' details or tokens.
 21. A save from before rule 15 opens with the same households and visits. Each record of a merged
     household owns all that the household had in that save.
+22. A clearing is refused, and changes nothing, if the first day to keep is later than 29 days before
+    the day that staff give as today.
+23. Otherwise it removes every visit that's dated before the first day to keep, and no other. The
+    rest stay with the records that had them. It answers how many it removed, and a visit that
+    several records of one household share counts once.
+24. After a clearing, a household of one record that has no visits takes no room in a save, and is
+    like one that has never come. A merged household stays merged, by rule 5.
 
 ## Other rules
 - A letter that touches a bracket, a hyphen or another sign doesn't stand alone, or else the o of
@@ -72,3 +85,4 @@ None.
   left over the limit. Staff can separate the record first, or withdraw the visit.
 - Correcting a visit to itself leaves it with the right token's record alone.
 - Merging two records that are already one household doesn't change whose visits are whose.
+- A clearing takes today's date on trust, so one that's too late lets it remove this month's visits.
