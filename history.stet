@@ -44,6 +44,10 @@ pub fn History.remove(edit self, visit: Visit) {
   @visits.retain(other => other != visit)
 }
 
+pub fn History.clear_before(edit self, first_kept: Date) {
+  @visits.retain(visit => visit.date >= first_kept)
+}
+
 pub fn History.filter(self, is_kept: pure fn(Visit) -> Bool) -> History {
   claim every visit: Visit {
     result.visits.has(visit) == (@visits.has(visit) and is_kept(visit))
@@ -58,6 +62,11 @@ pub fn count_in_window(visits: [Visit], last: Date) -> Size {
 
   end = last.day_number()
   visits.count(visit => end - window_days < visit.date.day_number() <= end)
+}
+
+// Whether any of the thirty days that end with `last` is before `date`.
+pub fn window_starts_before(last: Date, date: Date) -> Bool {
+  last.day_number() - window_days + 1 < date.day_number()
 }
 
 // Whether a date is one of the days d−29 through d, where d is `last`.

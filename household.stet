@@ -1,6 +1,7 @@
 // One household's history, and which of its records each visit belongs to.
 
 import bytes { Bytes }
+import time { Date }
 import ./history { History, Visit }
 import ./token { HouseholdId }
 
@@ -61,6 +62,12 @@ pub fn Household.remove(edit self, visit: Visit) {
 
   @history.remove(visit)
   for _, edit own in @records { own.swap_remove(visit) }
+}
+
+// Takes the visits before a day from all of the records.
+pub fn Household.clear_before(edit self, first_kept: Date) {
+  @history.clear_before(first_kept)
+  for _, edit own in @records { own.retain(visit => visit.date >= first_kept) }
 }
 
 // Lists a record as an owner of the whole history, unless it's listed already.

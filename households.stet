@@ -1,6 +1,7 @@
 // Every household, and which records have been merged.
 
 import bytes { Bytes }
+import time { Date }
 import ./history { History, Visit }
 import ./household { Household }
 import ./token { HouseholdId }
@@ -119,6 +120,21 @@ pub fn Households.remove(edit self, id: HouseholdId, visit: Visit) {
   }
 
   if edit @households.get(@kept_id(id)) is some(found) { found.remove(visit) }
+}
+
+// Counts the visits before a day, in all households.
+pub fn Households.count_before(self, first_kept: Date) -> Size {
+  // They're gathered because a list's size is known to fit, and a sum of sizes could overflow.
+  var gathered = List<Visit>()
+  for _, found in @households {
+    gathered.append(found.history.visits.filter(visit => visit.date < first_kept))
+  }
+
+  gathered.size
+}
+
+pub fn Households.clear_before(edit self, first_kept: Date) {
+  for _, edit found in @households { found.clear_before(first_kept) }
 }
 
 pub fn Households.merge(edit self, one: HouseholdId, other: HouseholdId) {

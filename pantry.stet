@@ -12,7 +12,7 @@ import bytes
 import time { Date }
 import ./cipher
 import ./details
-import ./history { count_in_window, is_in_window }
+import ./history { count_in_window, is_in_window, window_starts_before }
 import ./households { Households }
 import ./token as tokens { HouseholdId, Issuer, household_id, is_made_under, stands_for }
 
@@ -36,6 +36,9 @@ pub type Separation = separated | not_merged
 // `already_recorded` means that the wrong visit was withdrawn, and the right one was there already.
 // After `no_such_visit` or `over_limit`, nothing has changed.
 pub type Correction = corrected | already_recorded | no_such_visit | over_limit
+
+// `cleared` holds how many visits were removed. After `too_recent`, nothing has changed.
+pub type Clearing = cleared(Size) | too_recent
 
 pub type RestoreError = wrong_key_or_damaged | unknown_format
 
@@ -358,6 +361,15 @@ pub fn Coalition.separate(edit self, token: Token) -> Separation {
   claim @limit == old @limit and identical(@issuer, old @issuer)
 
   if (reveal @households).separate(household_id(token)) { :separated } else { :not_merged }
+}
+
+// Removes every household's visits from before `first_kept`, for good. It refuses if that day is
+// later than 29 days before today. A visit that several records of one household share counts once.
+pub fn Coalition.clear_old_visits(edit self, today: Date, first_kept: Date) -> Clearing {
+  if window_starts_before(today, first_kept) { return :too_recent }
+  count = (reveal @households).count_before(first_kept)
+  (reveal @households).clear_before(first_kept)
+  :cleared(count)
 }
 
 // Returns every visit and merge, and whose visits are whose, encrypted under the coalition's key

@@ -198,7 +198,7 @@ test "a save that can't be read is refused, and isn't taken for an empty one" {
 // A token can't cross a port, so a coalition that tasks share is asked by a household's details.
 type SharedCoalition { coalition: Coalition }
 
-shared port Desk = SharedCoalition { is_allowed, record, move_visit }
+shared port Desk = SharedCoalition { is_allowed, record, move_visit, clear_old_visits }
 
 fn SharedCoalition.is_allowed(self, name: Str, day: Date) -> Bool fails BlankName {
   @coalition.is_allowed(@coalition.token(name, ""), day)
@@ -218,6 +218,10 @@ fn SharedCoalition.move_visit(
 ) -> Correction fails BlankName {
   (wrong, right) = (@coalition.token(from, ""), @coalition.token(to, ""))
   @coalition.correct(wrong, pantry, day, right, pantry, day)
+}
+
+fn SharedCoalition.clear_old_visits(edit self, today: Date, first_kept: Date) -> Clearing {
+  @coalition.clear_old_visits(today, first_kept)
 }
 
 test "when several pantries are told yes at once, only one gets the last visit"
@@ -245,4 +249,19 @@ test "when several pantries move a visit to one household at once, the refused o
   for number, answer in answers {
     expect Desk.is_allowed("Household {number}", today) == (answer == :corrected)
   }
+}
+
+test "when several pantries clear at once, one removes the old visit, and today's all stay"
+    with Desk = SharedCoalition { coalition: Coalition.new(key, 1) } {
+  today = date("2027-01-07")
+  expect Desk.record("Ann Lee", north, date("2025-03-01")) == :recorded
+  answers = tasks.map_index(4, number => {
+    _ = tasks.sleep(1s)
+    expect Desk.record("Household {number}", PantryId(number), today) == :recorded
+    Desk.clear_old_visits(today, date("2026-12-09"))
+  })
+
+  expect answers.count(answer => answer == :cleared(1)) == 1
+  expect answers.count(answer => answer == :cleared(0)) == 3
+  for number in 0..4 { expect not Desk.is_allowed("Household {number}", today) }
 }

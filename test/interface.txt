@@ -9,6 +9,7 @@ pub type Outcome = recorded | already_recorded | over_limit
 pub type Withdrawal = withdrawn | no_such_visit
 pub type Separation = separated | not_merged
 pub type Correction = corrected | already_recorded | no_such_visit | over_limit
+pub type Clearing = cleared(Size) | too_recent
 pub type RestoreError = wrong_key_or_damaged | unknown_format
 RestoreError is Shown
 pub type Coalition { pub readonly limit: Limit, … }
@@ -25,6 +26,7 @@ pub fn Coalition.withdraw(edit self, token: Token, pantry: PantryId, date: Date)
 pub fn Coalition.correct(edit self, wrong_token: Token, wrong_pantry: PantryId, wrong_date: Date, right_token: Token, right_pantry: PantryId, right_date: Date) -> Correction require @accepts(wrong_token) and @accepts(right_token)
 pub fn Coalition.merge(edit self, one: Token, other: Token) require @accepts(one) and @accepts(other)
 pub fn Coalition.separate(edit self, token: Token) -> Separation require @accepts(token)
+pub fn Coalition.clear_old_visits(edit self, today: Date, first_kept: Date) -> Clearing
 pub fn Coalition.save(self) -> List<u8>
 pub fn Coalition.restore(key: [u8; 16], limit: Limit, saved: [u8]) -> Coalition fails RestoreError
 deps/food.pantry/token.stet

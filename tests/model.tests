@@ -1,7 +1,7 @@
 // Compares the package with a plain ledger that's written from the words of SPEC.md and the
 // tickets.
 
-import pantry { Coalition, Correction, Outcome, PantryId, Visit, Withdrawal }
+import pantry { Clearing, Coalition, Correction, Outcome, PantryId, Visit, Withdrawal }
 import time { Date }
 
 // Few records, pantries and days, so that steps often overlap. A day's number is made of whole
@@ -16,6 +16,9 @@ data Entry { record: Record, place: Place, fortnights: Fortnights, extra_days: E
 
 fn Entry.day(self) -> Int { @fortnights * 14 + @extra_days }
 
+// Today is 28 to 31 days after the first day to keep, so a clearing is sometimes just too recent.
+type DaysAgo = Int where 28 <= it <= 31
+
 // Staff name any visit, or else one that some record has, which a drawn entry seldom is.
 type NamedVisit = any_visit(Entry) | recorded(u8, Record?)
 
@@ -25,6 +28,7 @@ type Step =
   | correct(NamedVisit, NamedVisit)
   | merge(Record, Record)
   | separate(Record)
+  | clear(NamedVisit, ExtraDays, DaysAgo)
   | restart
 
 // A merge or a separation only relabels records here, and repeats are dropped whenever the ledger
@@ -73,6 +77,13 @@ fn Ledger.correct(
   if outcome == :over_limit { return :over_limit }
   self = draft
   if outcome == :recorded { :corrected } else { :already_recorded }
+}
+
+fn Ledger.clear(edit self, today: Int, first_kept: Int) -> Clearing {
+  if first_kept > today - 29 { return :too_recent }
+  removed = @rows.filter(row => row.1 < first_kept).map(row => (@labels[row.0], row.1, row.2))
+  @rows = @rows.filter(row => row.1 >= first_kept)
+  :cleared(Set.of(removed).size)
 }
 
 // Returns the record, day and place that staff give.
@@ -128,6 +139,12 @@ test "it agrees with a plain ledger" (limit: SmallLimit, steps: List<Step>) {
         expect coalition.separate(tokens[record])
           == if ledger.record_count(record) > 1 { :separated } else { :not_merged }
         ledger.labels[record] = (ledger.labels.max() else 0) + 1
+      }
+      :clear(visit, days_later, days_ago) => {
+        first_kept = ledger.named(visit).1 + days_later
+        today = first_kept + days_ago
+        expect coalition.clear_old_visits(date_of(today), date_of(first_kept))
+          == ledger.clear(today, first_kept)
       }
       :restart => coalition = Coalition.restore([9; 16], limit, coalition.save())
       :merge(one, other) => {

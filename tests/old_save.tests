@@ -116,6 +116,15 @@ test "a wrong merge in an earlier save is put right by separating and withdrawin
   expect visits(coalition, b) == ["01-05@2", "01-10@1"]
 }
 
+test "an earlier save can be cleared" {
+  var coalition = restored(wrong_merge_hex)
+  (a, b, c) = three_records()
+  expect coalition.clear_old_visits(date("2027-03-01"), date("2027-01-05")) == :cleared(1)
+  expect coalition.separate(b) == :separated
+  expect visits(coalition, a) == ["01-05@2"] and visits(coalition, b) == ["01-05@2"]
+  expect visits(coalition, c) == ["01-06@1"]
+}
+
 test "a record that joins a household from an earlier save doesn't come to own its visits" {
   var coalition = restored(wrong_merge_hex)
   (a, _, c) = three_records()

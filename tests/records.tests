@@ -1,5 +1,5 @@
 // Three records that staff might mix up, and a short way to write their visits: "01-07@1" is
-// January 7, 2027, at pantry 1.
+// January 7, 2027, at pantry 1. Any other year is written out, as in "2026-01-07@1".
 
 import pantry { Coalition, Correction, PantryId, Token, Visit, Withdrawal }
 import /helpers { date, key }
@@ -14,8 +14,9 @@ pub fn three_records() -> (Token, Token, Token) {
 }
 
 fn visit_of(text: Str) -> Visit {
-  pantry = text[6..].to_int() else panic("a test's pantry is a number")
-  Visit { date: date("2027-{text[..5]}"), pantry: PantryId(pantry) }
+  (day, number) = text.cut('@')
+  pantry = number?.to_int() else panic("a test's pantry is a number")
+  Visit { date: date(if day.size == 5 { "2027-{day}" } else { day }), pantry: PantryId(pantry) }
 }
 
 // Records visits that all have to be allowed.
