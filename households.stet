@@ -133,8 +133,12 @@ pub fn Households.count_before(self, first_kept: Date) -> Size {
   gathered.size
 }
 
+// Removes the visits before a day, and forgets the households that are left with nothing to keep.
 pub fn Households.clear_before(edit self, first_kept: Date) {
   for _, edit found in @households { found.clear_before(first_kept) }
+
+  // A merge is kept even with no visits, or a family that came back would have a limit per record.
+  @households.retain((_, found) => not found.history.visits.is_empty() or found.records.size > 1)
 }
 
 pub fn Households.merge(edit self, one: HouseholdId, other: HouseholdId) {

@@ -365,6 +365,7 @@ pub fn Coalition.separate(edit self, token: Token) -> Separation {
 
 // Removes every household's visits from before `first_kept`, for good. It refuses if that day is
 // later than 29 days before today. A visit that several records of one household share counts once.
+// A household that then has no visits is forgotten, unless it's a merged one, which stays merged.
 pub fn Coalition.clear_old_visits(edit self, today: Date, first_kept: Date) -> Clearing {
   if window_starts_before(today, first_kept) { return :too_recent }
   count = (reveal @households).count_before(first_kept)

@@ -34,6 +34,43 @@ test "a clearing can't reach into the thirty days that end today" {
   expect coalition.is_allowed(a, date("2027-01-08"))
 }
 
+test "a household that's left with no visits is forgotten, and its token still works" {
+  var coalition = Coalition.new(key, 2)
+  (a, b, _) = three_records()
+  enter(edit coalition, a, ["2025-03-01@1"])
+  enter(edit coalition, b, ["2026-12-20@1"])
+  expect withdraw(edit coalition, b, "2026-12-20@1") == :withdrawn
+  expect keep_from(edit coalition, "2026-01-07") == :cleared(1)
+  expect coalition.save() == Coalition.new(key, 2).save()
+
+  enter(edit coalition, a, ["01-07@1"])
+  expect visits(coalition, a) == ["01-07@1"]
+}
+
+test "a merged household with no visits left still has one limit when it comes back" {
+  var coalition = Coalition.new(key, 1)
+  (a, b, _) = three_records()
+  enter(edit coalition, a, ["2025-03-01@1"])
+  coalition.merge(a, b)
+  expect keep_from(edit coalition, "2026-01-07") == :cleared(1)
+  if each(true, false) { coalition = Coalition.restore(key, 1, coalition.save()) }
+  expect visits(coalition, a) == [] and coalition.record_count(a) == 2
+
+  enter(edit coalition, a, ["01-06@1"])
+  expect coalition.record(b, north, date("2027-01-07")) == :over_limit
+}
+
+test "separated records with no visits are forgotten by the next clearing that isn't refused" {
+  var coalition = Coalition.new(key, 1)
+  (a, b, _) = three_records()
+  coalition.merge(a, b)
+  expect coalition.separate(each(a, b)) == :separated
+  before = coalition.save()
+  expect keep_from(edit coalition, "2027-01-07") == :too_recent and coalition.save() == before
+  expect keep_from(edit coalition, "2026-01-07") == :cleared(0)
+  expect coalition.save() == Coalition.new(key, 1).save()
+}
+
 test "a shared visit is cleared once, and no restart or separation brings it back" {
   var coalition = Coalition.new(key, 3)
   (a, b, _) = three_records()

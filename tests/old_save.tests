@@ -125,6 +125,20 @@ test "an earlier save can be cleared" {
   expect visits(coalition, c) == ["01-06@1"]
 }
 
+test "clearing all of a large earlier save leaves only its merges" {
+  var coalition = Coalition.restore(key, 9, large_save), only_merges = Coalition.new(key, 9)
+  visit_count = List.filled_by(300, n => n % 8 + 1).sum()
+  expect coalition.clear_old_visits(date("2029-01-07"), date("2028-01-07")) == :cleared(visit_count)
+  for n in 0..300 by 10 {
+    household = coalition.token("Household {n}", "{n} Main St")
+    alias = coalition.token("Alias {n}", "")
+    expect coalition.is_same_household(household, alias)
+    only_merges.merge(household, alias)
+  }
+
+  expect coalition.save().size == only_merges.save().size
+}
+
 test "a record that joins a household from an earlier save doesn't come to own its visits" {
   var coalition = restored(wrong_merge_hex)
   (a, _, c) = three_records()
