@@ -1,5 +1,6 @@
 // Runs a large city's year through the package, one household's daily visits for thirty years, a
-// household of a thousand records, and names of a million initials or signs.
+// household of a thousand records, five years with clearings, and names of a million initials or
+// signs.
 
 import pantry { Coalition, PantryId }
 import time { Date }
@@ -64,6 +65,38 @@ fn run_city() {
       "other merges last",
     )
   }
+
+  // The 5,000 merged households had 23 visits each, like the rest.
+  answer = restored.clear_old_visits(day(730), day(365))
+  confirm(answer == :cleared(95_000 * 23), "a whole year is cleared")
+  restored = Coalition.restore(key, 2, restored.save())
+  for n, token in tokens {
+    confirm(restored.visits(token).is_empty(), "no visit is left")
+    confirm((restored.record_count(token) == 2) == (n % 20 is 0 | 3), "merges outlast the visits")
+  }
+}
+
+// Each year, a fifth of the 20,000 households stop coming, and as many new ones start.
+fn record_year(edit coalition: Coalition, year: Int) {
+  for n in year * 4_000..year * 4_000 + 20_000 {
+    token = coalition.token("Household {n}", "{n} Main St")
+    for number in 0..360 by 15 {
+      _ = coalition.record(token, PantryId(n % 3), day(year * 365 + number))
+    }
+  }
+}
+
+fn run_five_years() {
+  var coalition = Coalition.new(key, 2)
+  for year in 0..5 {
+    record_year(edit coalition, year)
+    answer = coalition.clear_old_visits(day(year * 365 + 364), day(year * 365))
+    confirm(answer == :cleared(if year == 0 { 0 } else { 480_000 }), "the year before is cleared")
+
+    var one_year = Coalition.new(key, 2)
+    record_year(edit one_year, year)
+    confirm(coalition.save().size == one_year.save().size, "earlier years take no room")
+  }
 }
 
 fn run_long_history() {
@@ -87,6 +120,10 @@ fn run_long_history() {
   confirm(restored.separate(ann) == :separated, "a long history is separated")
   confirm(restored.visits(ann).size == 10_000, "the moved visits have left one record")
   confirm(restored.visits(annie).size == 11_500, "the other has them all, once each")
+
+  answer = coalition.clear_old_visits(day(11_000), day(10_000))
+  confirm(answer == :cleared(15_000), "a shared visit is cleared once")
+  confirm(coalition.own_visits(ann).size == 1_000, "a record keeps its later visits")
 }
 
 fn run_many_records() {
@@ -104,6 +141,9 @@ fn run_many_records() {
     _ = restored.separate(token)
     confirm(restored.visits(token).map(visit => visit.date) == [day(n)], "each leaves with its own")
   }
+
+  confirm(coalition.clear_old_visits(day(1_000), day(900)) == :cleared(900), "most are cleared")
+  confirm(coalition.record_count(tokens[0]) == tokens.size, "records with no visits stay merged")
 }
 
 fn run_long_name() {
@@ -119,6 +159,7 @@ fn run_long_name() {
 
 fn main() {
   run_city()
+  run_five_years()
   run_long_history()
   run_many_records()
   run_long_name()
