@@ -45,6 +45,11 @@ pub fn History.remove(edit self, visit: Visit) {
 }
 
 pub fn History.clear_before(edit self, first_kept: Date) {
+  claim @visits == (old @visits).filter(visit => visit.date >= first_kept)
+  claim every visit: Visit {
+    @visits.has(visit) == (visit.date >= first_kept and (old @visits).has(visit))
+  }
+
   @visits.retain(visit => visit.date >= first_kept)
 }
 

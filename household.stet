@@ -66,6 +66,12 @@ pub fn Household.remove(edit self, visit: Visit) {
 
 // Takes the visits before a day from all of the records.
 pub fn Household.clear_before(edit self, first_kept: Date) {
+  claim @history.visits == (old @history.visits).filter(visit => visit.date >= first_kept)
+  claim every id: HouseholdId { @records.has(id) == (old @records).has(id) }
+  claim every id: HouseholdId, visit: Visit {
+    @owns(id, visit) == (visit.date >= first_kept and (old self).owns(id, visit))
+  }
+
   @history.clear_before(first_kept)
   for _, edit own in @records { own.retain(visit => visit.date >= first_kept) }
 }

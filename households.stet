@@ -69,6 +69,11 @@ pub spec fn Households.owner(self, id: HouseholdId, visit: Visit) -> HouseholdId
   @record_ids(id).first_where(record => @owns(record, visit)) else id
 }
 
+// Whether a record's id is anywhere in these households, and so takes room in a save.
+pub spec fn Households.mentions(self, id: HouseholdId) -> Bool {
+  @households.has(id) or @merged_into.has(id)
+}
+
 // What's read back from a save gives the same answers about a record.
 pub proof fn copies_agree(original: Households, id: HouseholdId) {
   claim every copied: Households {
@@ -124,6 +129,9 @@ pub fn Households.remove(edit self, id: HouseholdId, visit: Visit) {
 
 // Counts the visits before a day, in all households.
 pub fn Households.count_before(self, first_kept: Date) -> Size {
+  claim result == @households.values()
+    .sum(found => found.history.visits.count(visit => visit.date < first_kept))
+
   // They're gathered because a list's size is known to fit, and a sum of sizes could overflow.
   var gathered = List<Visit>()
   for _, found in @households {
@@ -135,6 +143,19 @@ pub fn Households.count_before(self, first_kept: Date) -> Size {
 
 // Removes the visits before a day, and forgets the households that are left with nothing to keep.
 pub fn Households.clear_before(edit self, first_kept: Date) {
+  claim identical(@merged_into, old @merged_into)
+  claim every id: HouseholdId {
+    @visits(id) == (old self).visits(id).filter(visit => visit.date >= first_kept)
+  }
+
+  claim every id: HouseholdId, visit: Visit {
+    @owns(id, visit) == (visit.date >= first_kept and (old self).owns(id, visit))
+  }
+
+  claim every id: HouseholdId {
+    @mentions(id) == (not @visits(id).is_empty() or @record_count(id) > 1)
+  }
+
   for _, edit found in @households { found.clear_before(first_kept) }
 
   // A merge is kept even with no visits, or a family that came back would have a limit per record.

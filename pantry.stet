@@ -367,6 +367,36 @@ pub fn Coalition.separate(edit self, token: Token) -> Separation {
 // later than 29 days before today. A visit that several records of one household share counts once.
 // A household that then has no visits is forgotten, unless it's a merged one, which stays merged.
 pub fn Coalition.clear_old_visits(edit self, today: Date, first_kept: Date) -> Clearing {
+  claim (result == :too_recent) == (time.days_between(first_kept, today) < 29)
+  claim if result == :too_recent { identical(self, old self) }
+  claim if result is :cleared(removed) {
+    removed == opened(old @households).count_before(first_kept)
+  }
+
+  // Every household and record loses exactly its visits before that day.
+  claim every token: Token {
+    if result is :cleared(_) and @accepts(token) {
+      @visits(token) == (old self).visits(token).filter(visit => visit.date >= first_kept)
+    }
+  }
+
+  claim every token: Token, visit: Visit {
+    if result is :cleared(_) {
+      @owns(token, visit) == (visit.date >= first_kept and (old self).owns(token, visit))
+    }
+  }
+
+  // A record is remembered only for its household's visits, or for a merge.
+  claim every token: Token {
+    if result is :cleared(_) and @accepts(token) {
+      opened(@households).mentions(household_id(token))
+        == (not @visits(token).is_empty() or @record_count(token) > 1)
+    }
+  }
+
+  claim has_same_merges(self, old self)
+  claim @limit == old @limit and identical(@issuer, old @issuer)
+
   if window_starts_before(today, first_kept) { return :too_recent }
   count = (reveal @households).count_before(first_kept)
   (reveal @households).clear_before(first_kept)

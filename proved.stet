@@ -7,7 +7,7 @@ import time { Date }
 import ./history { has_no_repeats, is_in_window }
 import ./households { copies_agree }
 import ./pantry {
-  Coalition, Correction, Limit, PantryId, Token, Visit, is_same_record, visits_are_owned,
+  Clearing, Coalition, Correction, Limit, PantryId, Token, Visit, is_same_record, visits_are_owned,
 }
 import ./token as tokens { household_id, is_made_under }
 
@@ -130,6 +130,41 @@ pub fn correct_entry(edit coalition: Coalition, wrong: Entry, right: Entry) -> C
   }
 
   coalition.correct(wrong.token, wrong.pantry, wrong.date, right.token, right.pantry, right.date)
+}
+
+// A clearing never changes the answer at the desk, today or on any later day.
+pub fn clear_then_ask(
+  edit coalition: Coalition,
+  today: Date,
+  first_kept: Date,
+  token: Token,
+  date: Date,
+) -> Bool {
+  require coalition.accepts(token) and date >= today
+  claim result == (old coalition).is_allowed(token, date)
+
+  _ = coalition.clear_old_visits(today, first_kept)
+  coalition.is_allowed(token, date)
+}
+
+// A cleared visit doesn't come back to any record, whichever is separated.
+pub fn clear_then_separate(
+  edit coalition: Coalition,
+  today: Date,
+  first_kept: Date,
+  leaving: Token,
+  asked: Token,
+  visit: Visit,
+) -> Clearing {
+  require coalition.accepts(leaving) and coalition.accepts(asked)
+  claim if result is :cleared(_) and visit.date < first_kept {
+    not coalition.visits(asked).has(visit)
+  }
+
+  answer = coalition.clear_old_visits(today, first_kept)
+  _ = coalition.separate(leaving)
+  proof visits_are_owned(coalition, asked, visit)
+  answer
 }
 
 // A restart always succeeds, and loses no token, visit or merge, nor whose visits are whose. Only
