@@ -128,17 +128,13 @@ pub fn Households.remove(edit self, id: HouseholdId, visit: Visit) {
 }
 
 // Counts the visits before a day, in all households.
-pub fn Households.count_before(self, first_kept: Date) -> Size {
+pub fn Households.count_before(self, first_kept: Date) -> i128 {
   claim result == @households.values()
     .sum(found => found.history.visits.count(visit => visit.date < first_kept))
 
-  // They're gathered because a list's size is known to fit, and a sum of sizes could overflow.
-  var gathered = List<Visit>()
-  for _, found in @households {
-    gathered.append(found.history.visits.filter(visit => visit.date < first_kept))
-  }
-
-  gathered.size
+  @households
+    .map((_, found) => i128(found.history.visits.count(visit => visit.date < first_kept)))
+    .sum()
 }
 
 // Removes the visits before a day, and forgets the households that are left with nothing to keep.

@@ -37,8 +37,9 @@ pub type Separation = separated | not_merged
 // After `no_such_visit` or `over_limit`, nothing has changed.
 pub type Correction = corrected | already_recorded | no_such_visit | over_limit
 
-// `cleared` holds how many visits were removed. After `too_recent`, nothing has changed.
-pub type Clearing = cleared(Size) | too_recent
+// `cleared` holds how many visits were removed, in a type that no total can overflow. After
+// `too_recent`, nothing has changed.
+pub type Clearing = cleared(i128) | too_recent
 
 pub type RestoreError = wrong_key_or_damaged | unknown_format
 

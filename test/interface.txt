@@ -9,7 +9,7 @@ pub type Outcome = recorded | already_recorded | over_limit
 pub type Withdrawal = withdrawn | no_such_visit
 pub type Separation = separated | not_merged
 pub type Correction = corrected | already_recorded | no_such_visit | over_limit
-pub type Clearing = cleared(Size) | too_recent
+pub type Clearing = cleared(i128) | too_recent
 pub type RestoreError = wrong_key_or_damaged | unknown_format
 RestoreError is Shown
 pub type Coalition { pub readonly limit: Limit, … }
