@@ -34,6 +34,7 @@ fn main() {
 | `withdraw(token, pantry, date)` | Takes a visit from a household and all of its records, given any of its tokens. It answers `withdrawn` or `no_such_visit`. |
 | `correct(token, pantry, date, token, pantry, date)` | Withdraws the first visit and records the second, as one step. The next section gives its answers. |
 | `separate(token)` | Makes a record a household by itself, with its own visits. The others stay one household, with theirs. It answers `separated` or `not_merged`. |
+| `clear_old_visits(today, first_kept)` | Removes every household's visits from before a day, for good. It answers `cleared(count)` or `too_recent`. |
 | `visits(token)` | Returns a household's visits, each a date and a pantry. |
 | `own_visits(token)` | Returns the visits that belong to this token's record. |
 | `record_count(token)` | Returns how many records the household has, counting this one and any with no visits. |
@@ -86,6 +87,35 @@ households and visits, but each record of a merged household owns all that the h
 save. So after a separation both sides have those visits, and staff can withdraw the extra ones.
 Separate first, since a withdrawal takes a visit from all of a household's records. An earlier
 version of the package can't read this one's saves.
+
+## Clearing out old visits
+A visit is kept until staff withdraw, correct or clear it, and nothing is cleared unless they ask.
+Here they keep the last year:
+
+```stet
+today = Date { year: 2027, month: 1, day: 7 }
+first_kept = Date { year: 2026, month: 1, day: 7 }
+match coalition.clear_old_visits(today, first_kept) {
+  :cleared(count) => Console.print("Removed {count} visits from before {first_kept}.")
+  :too_recent => Console.print("The last thirty days have to stay. Nothing has changed.")
+}
+```
+
+- The answer is `too_recent` if the first day to keep is later than 29 days before today. The package
+  has no clock, so take `today` from yours: a slip in both dates could still wipe this month.
+- Otherwise every visit before that day is removed, from every household and at every pantry. The
+  rest stay with the records that had them. A visit that several records of one household share
+  counts once.
+- **A cleared visit is like a withdrawn one.** It no longer counts, even against a late entry, and it
+  may be recorded again. No separation brings it back, and nor does saving and restoring.
+- A household that then has no visits is forgotten, even if it had none before. It takes no room in a
+  save, and is just like one that has never come. Its token still works.
+- **A merged household isn't forgotten.** It loses its old visits like any other, but its records stay
+  merged, and take a little room in a save. Otherwise the family would come back to a limit for each
+  record. To have it forgotten, separate its records and clear again.
+
+Clearing can't be undone. An earlier save can be restored and cleared too. But a save that was made
+before a clearing still holds the visits, so save again afterward, and delete the older copies.
 
 ## Which spellings are one household
 - Case doesn't matter, except that Turkish ı and İ aren't paired with I and i.
@@ -144,13 +174,19 @@ Letters don't join across the name and the address.
 - A record is separated exactly when its household has another, and otherwise nothing changes. The
   other records stay one household, each side has exactly the visits that belong to its records, and
   none is lost. Other households are left alone.
+- A clearing is refused exactly when the first day to keep is later than 29 days before today, and
+  then nothing changes. Otherwise every household and record loses exactly its visits before that
+  day, and the answer is the sum of what the households lost. No merge changes, and a separation
+  doesn't bring a cleared visit back.
+- After a clearing, a record's hash is kept exactly when its household has a visit or another record.
+- A clearing never changes whether a visit is allowed on the day that's given as today, or later.
 - A new coalition has no visits or merges. A token holds the SipHash of the whole standard spelling
   under the coalition's key, and details are refused only if they have no such spelling. A coalition
   accepts exactly the tokens that carry its key's fingerprint.
 - A token holds that hash and that fingerprint and nothing else, so it keeps no name or address.
 - Restoring a save under its own key always succeeds, and takes the limit that it's given. It
   accepts the same tokens as before, and each has the same visits, own visits and merges. So a
-  restart doesn't bring back a withdrawn visit.
+  restart doesn't bring back a withdrawn or cleared visit.
 - Converting an earlier save's households keeps their visits and merges, and each record then owns
   all of its household's visits. Reading that save's bytes is only tested.
 - A save of any size is the encoded visits, their owners and the merges and nothing else, encrypted
@@ -178,9 +214,9 @@ out. They stop at the standard spelling, and say nothing about how hard a hash o
   two share one are about 1 in 4 billion. A key's fingerprint has 64 bits too.
 - **Not hidden:** a save's size, which tells roughly how many households, merges and visits there
   are, and whether two saves are the same. If you save after each change, the sizes show which
-  visits were first visits or a merged household's, which changes were withdrawals, merges or
-  separations, and roughly how many visits those involved. Nor can `restore` tell an older save from
-  the latest one.
+  visits were first visits or a merged household's, which changes were withdrawals, merges,
+  separations or clearings, and roughly how many visits those involved. Nor can `restore` tell an
+  older save from the latest one.
 - **Open to guesses:** whoever has the key, or can just call the `Coalition`, can test a guess at who a
   token stands for, and can look up the visits of anyone whose name and address they know.
 - **Not reviewed:** no cryptographer has read Stet's SipHash and SHA-256, or cipher.stet.
