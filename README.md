@@ -150,52 +150,70 @@ of these pairs is two records, with a limit each, until staff merge them:
 Letters don't join across the name and the address.
 
 ## What's proved
-- A visit is allowed exactly when the household's visits on days d−29 through d, counting this one,
-  don't exceed the limit. It's recorded exactly when it's allowed and isn't there already.
+These rules are about tokens. Which spellings get the same token, and which names count as blank, is
+only tested. The proofs rely on Stet's own libraries, including its calendar, and assume that memory
+doesn't run out. They say nothing about how hard a hash or a save is to break.
+
+**The limit**
+- A visit on day d is allowed exactly when the household's visits on days d−29 through d, counting
+  this one, don't exceed the limit. It's recorded exactly when it's allowed and isn't there already.
 - Recording adds that one visit to that one household, and it belongs to that token's record alone. A
   refused or repeated entry changes nobody's visits.
-- A household that's within the limit in every thirty days stays so when a visit is recorded, unless
-  it already has a later one. So however many visits a new coalition is offered in date order, no
-  household goes over the limit. A merge, a correction that's dated before another visit, or a
-  restart with a lower limit can leave one over it.
+- A new coalition has no visits or merges. However many visits it's offered in date order, no
+  household gets more than the limit in any thirty days.
+- A household that's within the limit stays so when a visit is recorded, unless it already has a
+  later one. Such a late entry or correction, a merge, or a restart with a lower limit can leave it
+  over.
 - With a limit of 1 or more, a household whose visits are all at least thirty days old is allowed.
-- After a merge, every token of either record has the union of both histories, with a same-day visit
-  at the same pantry counted once. Each record keeps its own visits. Other households are left
-  alone, and no call but `separate` splits a merged one.
-- A merge never allows a visit that either record would have been refused.
+
+**Merges**
+- After a merge, every token of either household has the visits of both, with a same-day visit at the
+  same pantry counted once. Each record keeps its own visits. Other households are left alone, and no
+  call but `separate` splits a merged one.
+- A merge never allows a visit that either household would have been refused.
 - A household has exactly the visits that belong to its records. `own_visits` gives a record's own,
   once each, and `record_count` counts exactly the household's records.
+
+**Putting a mistake right**
 - A visit is withdrawn exactly when the household has it. It leaves that household and all of its
   records, and nothing else changes. A separation doesn't bring it back.
-- A correction gives each of its four answers exactly when it should, with the right visit judged as
-  if the wrong one were gone. After `no_such_visit` or `over_limit`, nothing has changed. Otherwise
-  the wrong visit is withdrawn, a corrected one belongs to the right token's record alone, and
-  nothing else changes. The thirty days that end with a corrected visit are within the limit.
+- A correction answers `no_such_visit` exactly when the wrong visit isn't there. Otherwise the right
+  visit is judged like any entry, with the wrong one gone. After `no_such_visit` or `over_limit`,
+  nothing has changed.
+- After the other two answers, the wrong visit is withdrawn. After `corrected`, the right one belongs
+  to its token's record alone, and the thirty days that end with it are within the limit. Nothing
+  else changes.
 - A record is separated exactly when its household has another, and otherwise nothing changes. The
   other records stay one household, each side has exactly the visits that belong to its records, and
   none is lost. Other households are left alone.
-- A clearing is refused exactly when the first day to keep is later than 29 days before today, and
-  then nothing changes. Otherwise every household and record loses exactly its visits before that
-  day, and the answer is the sum of what the households lost. No merge changes, and a separation
-  doesn't bring a cleared visit back.
-- After a clearing, a record's hash is kept exactly when its household has a visit or another record.
-- A clearing never changes whether a visit is allowed on the day that's given as today, or later.
-- A new coalition has no visits or merges. A token holds the SipHash of the whole standard spelling
-  under the coalition's key, and details are refused only if they have no such spelling. A coalition
-  accepts exactly the tokens that carry its key's fingerprint.
-- A token holds that hash and that fingerprint and nothing else, so it keeps no name or address.
-- Restoring a save under its own key always succeeds, and takes the limit that it's given. It
-  accepts the same tokens as before, and each has the same visits, own visits and merges. So a
-  restart doesn't bring back a withdrawn or cleared visit.
-- Converting an earlier save's households keeps their visits and merges, and each record then owns
-  all of its household's visits. Reading that save's bytes is only tested.
-- A save of any size is the encoded visits, their owners and the merges and nothing else, encrypted
-  in the format that cipher.stet states. Bytes that weren't encrypted that way under the key are
-  refused.
-- The package can't panic, unless it's given another coalition's token or a negative limit.
 
-The proofs rely on Stet's own libraries, including its calendar, and assume that memory doesn't run
-out. They stop at the standard spelling, and say nothing about how hard a hash or a save is to break.
+**Clearing**
+- A clearing is refused exactly when the first day to keep is later than 29 days before the day that
+  you give as today, and then nothing changes.
+- Otherwise every household and record loses exactly its visits before the first day to keep, and the
+  answer is how many the households lost. Merges stay as they were, and a separation doesn't bring a
+  cleared visit back.
+- A clearing forgets a record exactly when it's left with no visits and isn't merged with another.
+- A clearing never changes whether a visit is allowed on the day that you give as today, or later.
+
+**Saves**
+- A save that this version made always restores under its own key, with the limit that you give. The
+  same tokens work, and each has the visits, own visits and merges that it had when you saved. So a
+  withdrawn or cleared visit stays gone, as long as you restore a save from after that change.
+- A save holds the records' hashes, visits and merges and nothing else, encrypted in the format that
+  cipher.stet states. A record whose visits were all withdrawn is still in it, until a clearing
+  forgets it. Bytes that weren't encrypted that way under the key are refused.
+- For a save from before records had their own visits, one step is proved: converting it keeps its
+  visits and merges, and gives each record all of its household's visits. That `restore` reads such a
+  save and converts it is only tested.
+
+**Tokens**
+- A token holds two hashes and nothing else, so it keeps no name or address. One is the SipHash,
+  under the coalition's key, of the whole name and address once their spelling is made standard. The
+  other is the key's fingerprint.
+- `token` fails only for a blank name, and a coalition accepts exactly the tokens that carry its
+  key's fingerprint.
+- The package can't panic, unless it's given a token made under another key, or a negative limit.
 
 ## What isn't
 - **The compiler enforces** that other code can't open, print, compare, encode or send a token or a
@@ -206,10 +224,11 @@ out. They stop at the standard spelling, and say nothing about how hard a hash o
   edits that list has to judge the change. The list also shows that `token`, the only call that's
   given a name or an address, can't change the coalition, and so can't keep them there.
 - **Checked on every call:** that a token was made under this coalition's key.
-- **Only tested:** which spellings are one household, which are two and which names are blank, that
-  earlier saves still find their households (but for the exceptions in rule 12 of NOTES.md), that a
-  save doesn't show a derived key or repeat its key stream, and that tasks can share a coalition.
+- **Only tested:** the rules on spelling, that earlier saves still find their households, that a save
+  doesn't show a derived key or repeat its key stream, and that tasks can share a coalition.
   100,000 households with 2.4 million visits and 10,000 merges took about 3 seconds and 200 MB.
+- **Not always found:** in a save from before the spelling rules changed, a household with details
+  such as "P.O. Box 4" or "‘Ofa" looks as if it had never come. Rule 12 of NOTES.md says which.
 - **Left to chance:** a token holds a 64-bit SipHash, so among 100,000 households, the odds that any
   two share one are about 1 in 4 billion. A key's fingerprint has 64 bits too.
 - **Not hidden:** a save's size, which tells roughly how many households, merges and visits there
