@@ -162,6 +162,59 @@ test "a correction to a household at its limit is refused, unless it has that vi
   expect visits(coalition, a) == [] and visits(coalition, b) == ["01-05@2"]
 }
 
+test "a wrong pantry is put right in a household that a merge left over the limit" {
+  var coalition = Coalition.new(key, 1)
+  (a, b, _) = three_records()
+  enter(edit coalition, a, ["01-05@1"])
+  enter(edit coalition, b, ["01-07@1"])
+  coalition.merge(a, b)
+  expect correct(edit coalition, (b, "01-07@1"), (b, "01-07@2")) == :corrected
+  expect not coalition.is_allowed(a, date("2027-02-05"))
+  expect coalition.is_allowed(a, date("2027-02-06"))
+
+  expect coalition.separate(b) == :separated
+  expect visits(coalition, a) == ["01-05@1"] and visits(coalition, b) == ["01-07@2"]
+}
+
+test "over the limit, a visit can move to another record, but not to another day or full household" {
+  var coalition = Coalition.new(key, 1)
+  (a, b, c) = three_records()
+  enter(edit coalition, a, ["01-05@1"])
+  enter(edit coalition, b, ["01-07@1"])
+  enter(edit coalition, c, ["01-06@1"])
+  coalition.merge(a, b)
+
+  before = coalition.save()
+  for right in [(b, "01-08@1"), (b, "01-06@1"), (c, "01-07@1")] {
+    expect correct(edit coalition, (b, "01-07@1"), right) == :over_limit
+    expect coalition.save() == before
+  }
+
+  expect correct(edit coalition, (b, "01-07@1"), (a, "01-07@1")) == :corrected
+  expect coalition.separate(b) == :separated
+  expect visits(coalition, a) == ["01-05@1", "01-07@1"]
+  expect visits(coalition, b) == [] and visits(coalition, c) == ["01-06@1"]
+}
+
+test "a wrong pantry is put right even with a limit of 0" {
+  var coalition = Coalition.new(key, 3)
+  (a, _, _) = three_records()
+  enter(edit coalition, a, ["01-05@1", "01-07@1", "01-07@2"])
+  coalition = Coalition.restore(key, 0, coalition.save())
+  expect correct(edit coalition, (a, "01-05@1"), (a, "01-05@3")) == :corrected
+  expect correct(edit coalition, (a, "01-07@1"), (a, "01-07@2")) == :already_recorded
+  expect correct(edit coalition, (a, "01-06@1"), (a, "01-06@2")) == :no_such_visit
+  expect visits(coalition, a) == ["01-05@3", "01-07@2"]
+}
+
+test "a wrong pantry is put right in a household that a late entry left over the limit" {
+  var coalition = Coalition.new(key, 1)
+  (a, _, _) = three_records()
+  enter(edit coalition, a, ["01-07@1", "01-05@1"])
+  expect correct(edit coalition, (a, "01-07@1"), (a, "01-07@2")) == :corrected
+  expect visits(coalition, a) == ["01-05@1", "01-07@2"]
+}
+
 test "a separation doesn't bring back a visit that was withdrawn or corrected" {
   var coalition = Coalition.new(key, 3)
   (a, b, _) = three_records()
