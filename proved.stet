@@ -132,6 +132,23 @@ pub fn correct_entry(edit coalition: Coalition, wrong: Entry, right: Entry) -> C
   coalition.correct(wrong.token, wrong.pantry, wrong.date, right.token, right.pantry, right.date)
 }
 
+// The limit never stops staff from putting a visit right within its day and household, and that
+// never charges the household for another visit, on any day.
+pub fn correct_within_day(
+  edit coalition: Coalition,
+  wrong: Entry,
+  right: Entry,
+  day: Date,
+) -> Correction {
+  require coalition.accepts(wrong.token) and coalition.accepts(right.token)
+  require coalition.is_same_household(wrong.token, right.token) and wrong.date == right.date
+  claim result != :over_limit
+  claim coalition.visits(right.token).count(visit => visit.date == day)
+    <= (old coalition).visits(right.token).count(visit => visit.date == day)
+
+  coalition.correct(wrong.token, wrong.pantry, wrong.date, right.token, right.pantry, right.date)
+}
+
 // A clearing never changes the answer at the desk, today or on any later day.
 pub fn clear_then_ask(
   edit coalition: Coalition,

@@ -22,14 +22,17 @@ type DaysAgo = Int where 28 <= it <= 31
 // Staff name any visit, or else one that some record has, which a drawn entry seldom is.
 type NamedVisit = any_visit(Entry) | recorded(u8, Record?)
 
+// Staff correct it to any such visit, or keep its day and perhaps its record.
+type RightVisit = named(NamedVisit) | same_day(Record?, Place)
+
 type Step =
   | visit(Entry)
   | withdraw(NamedVisit)
-  | correct(NamedVisit, NamedVisit)
+  | correct(NamedVisit, RightVisit)
   | merge(Record, Record)
   | separate(Record)
   | clear(NamedVisit, ExtraDays, DaysAgo)
-  | restart
+  | restart(SmallLimit?)
 
 // A merge or a separation only relabels records here, and repeats are dropped whenever the ledger
 // is read.
@@ -73,7 +76,10 @@ fn Ledger.correct(
 ) -> Correction {
   var draft = self
   if draft.withdraw(wrong.0, wrong.1, wrong.2) == :no_such_visit { return :no_such_visit }
-  outcome = draft.enter(right.0, right.1, right.2, limit)
+
+  // There's no limit on a correction that keeps the date and the household.
+  is_exempt = wrong.1 == right.1 and @labels[wrong.0] == @labels[right.0]
+  outcome = draft.enter(right.0, right.1, right.2, if is_exempt { Int.max_value() } else { limit })
   if outcome == :over_limit { return :over_limit }
   self = draft
   if outcome == :recorded { :corrected } else { :already_recorded }
@@ -106,8 +112,8 @@ fn numbered(visits: [Visit]) -> List<(Int, Int)> {
   visits.map(visit => (time.days_between(date_of(0), visit.date), Int(visit.pantry))).sorted()
 }
 
-test "it agrees with a plain ledger" (limit: SmallLimit, steps: List<Step>) {
-  var coalition = Coalition.new([9; 16], limit), ledger = Ledger {}
+test "it agrees with a plain ledger" (first_limit: SmallLimit, steps: List<Step>) {
+  var coalition = Coalition.new([9; 16], first_limit), ledger = Ledger {}, limit = first_limit
   tokens = List.filled_by(4, record => coalition.token("Household {record}", "1 Main St"))
   for step in steps {
     match step {
@@ -124,7 +130,12 @@ test "it agrees with a plain ledger" (limit: SmallLimit, steps: List<Step>) {
           == ledger.withdraw(record, day, place)
       }
       :correct(wrong_visit, right_visit) => {
-        (wrong, right) = (ledger.named(wrong_visit), ledger.named(right_visit))
+        wrong = ledger.named(wrong_visit)
+        right = match right_visit {
+          :named(visit) => ledger.named(visit)
+          :same_day(record, place) => (record else wrong.0, wrong.1, place)
+        }
+
         answer = coalition.correct(
           tokens[wrong.0],
           PantryId(wrong.2),
@@ -146,7 +157,10 @@ test "it agrees with a plain ledger" (limit: SmallLimit, steps: List<Step>) {
         expect coalition.clear_old_visits(date_of(today), date_of(first_kept))
           == ledger.clear(today, first_kept)
       }
-      :restart => coalition = Coalition.restore([9; 16], limit, coalition.save())
+      :restart(new_limit) => {
+        limit = new_limit else limit
+        coalition = Coalition.restore([9; 16], limit, coalition.save())
+      }
       :merge(one, other) => {
         coalition.merge(tokens[one], tokens[other])
         (kept, retired) = (ledger.labels[one], ledger.labels[other])
