@@ -44,6 +44,8 @@
     It no longer counts, even against a late entry, and it may be recorded again.
 18. A correction is a withdrawal and then an entry, as one step, so the right visit is judged with
     the wrong one gone. If the wrong one isn't there, or the right one is refused, nothing changes.
+    But one that keeps the date and the household is never refused for the limit, even a limit of 0,
+    and never raises the household's count of visits on any day.
 19. Withdrawing, correcting and separating change no household but those named.
 20. Staff can see a record's own visits and how many records its household has, but never the other
     records' details or tokens.
@@ -79,10 +81,9 @@
 - So does a restart with a lower limit. The visits that the earlier limit allowed still count.
 - A repeated entry is answered `already_recorded`, even if the household is at the limit.
 - Any date is accepted, past or future, and the caller decides what day it is.
-- A limit of 0 allows no visits.
-- A correction is an entry under rules 2 and 7, so one that's dated before another visit is late.
-- A correction is judged even if it keeps the date, so it can be refused in a household that a merge
-  left over the limit. Staff can separate the record first, or withdraw the visit.
+- A limit of 0 allows no new visits.
+- A correction to another date or household is an entry under rules 2 and 7, so one that's dated
+  before another visit is late.
 - Correcting a visit to itself leaves it with the right token's record alone.
 - Merging two records that are already one household doesn't change whose visits are whose.
 - A clearing takes today's date on trust, so one that's too late lets it remove this month's visits.

@@ -79,8 +79,11 @@ match coalition.correct(ann, PantryId(1), tuesday, anne, PantryId(1), tuesday) {
 }
 ```
 
-The right visit is judged with the wrong one gone, by the thirty days that end with it. A separation
-is never refused for the limit, and the record may be merged again.
+A correction that keeps the date and the household is never refused for the limit, even if the
+household is over it. So staff can always put a pantry right, or move a visit to another of the
+household's records. In any other correction, the right visit is judged with the wrong one gone, by
+the thirty days that end with it. A separation is never refused for the limit, and the record may be
+merged again.
 
 **Earlier saves don't say whose visits a merged household's were.** They still open, with the same
 households and visits, but each record of a merged household owns all that the household had in that
@@ -177,12 +180,14 @@ doesn't run out. They say nothing about how hard a hash or a save is to break.
 **Putting a mistake right**
 - A visit is withdrawn exactly when the household has it. It leaves that household and all of its
   records, and nothing else changes. A separation doesn't bring it back.
-- A correction answers `no_such_visit` exactly when the wrong visit isn't there. Otherwise the right
-  visit is judged like any entry, with the wrong one gone. After `no_such_visit` or `over_limit`,
-  nothing has changed.
-- After the other two answers, the wrong visit is withdrawn. After `corrected`, the right one belongs
-  to its token's record alone, and the thirty days that end with it are within the limit. Nothing
-  else changes.
+- A correction answers `no_such_visit` exactly when the wrong visit isn't there. Otherwise it answers
+  `already_recorded` exactly when the right visit is there with the wrong one gone.
+- A correction that keeps the date and the household is never refused for the limit, and never raises
+  the household's count of visits on any day. Any other is judged like an entry, with the wrong visit
+  gone, so after `corrected`, the thirty days that end with the right visit are within the limit.
+- After `no_such_visit` or `over_limit`, nothing has changed. After the other two answers, the wrong
+  visit is withdrawn, and after `corrected`, the right one belongs to its token's record alone.
+  Nothing else changes.
 - A record is separated exactly when its household has another, and otherwise nothing changes. The
   other records stay one household, each side has exactly the visits that belong to its records, and
   none is lost. Other households are left alone.

@@ -232,7 +232,8 @@ pub fn Coalition.withdraw(edit self, token: Token, pantry: PantryId, date: Date)
 }
 
 // Withdraws the wrong visit and records the right one, as one step. The right visit is judged with
-// the wrong one gone, and if it's refused, the wrong one stays.
+// the wrong one gone, and if it's refused, the wrong one stays. The limit never refuses a
+// correction that keeps the date and the household, since that adds no visit to any day.
 pub fn Coalition.correct(
   edit self,
   wrong_token: Token,
@@ -254,6 +255,8 @@ pub fn Coalition.correct(
       :no_such_visit
     } else if judged.has(entry) {
       :already_recorded
+    } else if wrong_date == right_date and (old self).is_same_household(wrong_token, right_token) {
+      :corrected
     } else if judged.count(visit => is_in_window(visit.date, right_date)) + 1 <= @limit {
       :corrected
     } else {
@@ -294,7 +297,8 @@ pub fn Coalition.correct(
   is_same = @is_same_household(wrong_token, right_token)
   remaining = @visits(right_token).filter(visit => not (is_same and visit == wrong))
   is_repeated = remaining.has(right)
-  if not is_repeated and count_in_window(remaining, right_date) >= @limit { return :over_limit }
+  needs_room = not is_repeated and not (is_same and wrong_date == right_date)
+  if needs_room and count_in_window(remaining, right_date) >= @limit { return :over_limit }
 
   (reveal @households).remove(household_id(wrong_token), wrong)
   if is_repeated { return :already_recorded }

@@ -121,10 +121,15 @@ pub fn withdraw_then_separate(
   proof visits_are_owned(coalition, asked, mistake)
 }
 
-// A correction is no way around the limit, in the thirty days that end with the right visit.
+// A correction to another day or household is no way around the limit, in the thirty days that end
+// with the right visit. `correct_within_day` covers the rest.
 pub fn correct_entry(edit coalition: Coalition, wrong: Entry, right: Entry) -> Correction {
   require coalition.accepts(wrong.token) and coalition.accepts(right.token)
-  claim if result == :corrected {
+
+  spec is_moved =
+    wrong.date != right.date or not (old coalition).is_same_household(wrong.token, right.token)
+
+  claim if result == :corrected and is_moved {
     coalition.visits(right.token).count(visit => is_in_window(visit.date, right.date))
       <= coalition.limit
   }

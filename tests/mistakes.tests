@@ -238,7 +238,7 @@ test "a refused correction leaves the wrong visit with all the records that had 
   coalition.merge(a, b)
 
   before = coalition.save()
-  expect correct(edit coalition, (a, "01-07@1"), (a, each("01-07@1", "01-08@1"))) == :over_limit
+  expect correct(edit coalition, (a, "01-07@1"), (a, each("01-06@1", "01-08@1"))) == :over_limit
   expect own_visits(coalition, a) == ["01-04@1", "01-07@1"]
   expect own_visits(coalition, b) == ["01-05@1", "01-07@1"]
   expect coalition.save() == before
@@ -251,6 +251,17 @@ test "correcting a shared visit to itself leaves it with the right record alone"
   coalition.merge(a, b)
   expect correct(edit coalition, (each(a, b), "01-07@1"), (b, "01-07@1")) == :corrected
   expect own_visits(coalition, a) == [] and own_visits(coalition, b) == ["01-07@1"]
+}
+
+test "a shared visit is corrected to itself in a household that's over the limit too" {
+  var coalition = Coalition.new(key, 2)
+  (a, b, _) = three_records()
+  enter(edit coalition, a, ["01-07@1", "01-04@1"])
+  enter(edit coalition, b, ["01-07@1", "01-05@1"])
+  coalition.merge(a, b)
+  expect correct(edit coalition, (a, "01-07@1"), (a, "01-07@1")) == :corrected
+  expect own_visits(coalition, a) == ["01-04@1", "01-07@1"]
+  expect own_visits(coalition, b) == ["01-05@1"]
 }
 
 test "a correction that's already recorded doesn't give the visit to another record" {
