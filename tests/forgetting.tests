@@ -1,8 +1,8 @@
 // Staff have a household forgotten.
 
 import pantry { Coalition, Token }
-import /helpers { date, key }
-import /tests/records { enter, three_records }
+import /helpers { date, key, north }
+import /tests/records { enter, three_records, withdraw }
 
 // What README.md tells staff to do, when they know one record's details.
 fn forget(edit coalition: Coalition, token: Token) {
@@ -27,5 +27,45 @@ test "a merged family is forgotten by any of its tokens, and each record can the
   for token in [a, b, c] {
     expect coalition.record_count(token) == 1
     enter(edit coalition, token, ["01-07@1"])
+  }
+}
+
+type Record = Int where 0 <= it < 8
+type Event = visit(Record) | merge(Record, Record)
+
+fn after(events: [Event], tokens: [Token]) -> Coalition {
+  var coalition = Coalition.new(key, 1)
+  for event in events {
+    match event {
+      :visit(record) => _ = coalition.record(tokens[record], north, date("2027-01-05"))
+      :merge(one, other) => coalition.merge(tokens[one], tokens[other])
+    }
+  }
+
+  coalition
+}
+
+test "however a family was merged, a save is then as if it had never come" (
+  events: List<Event>,
+  named: Record,
+) {
+  tokens = List.filled_by(8, record => Coalition.new(key, 1).token("Household {record}", ""))
+  var coalition = after(events, tokens)
+  strangers_events = events.filter(event => match event {
+    :visit(record) | :merge(record, _) =>
+      not coalition.is_same_household(tokens[record], tokens[named])
+  })
+
+  _ = withdraw(edit coalition, tokens[named], "01-05@1")
+  forget(edit coalition, tokens[named])
+
+  never_came = after(strangers_events, tokens)
+  expect coalition.save().size == never_came.save().size
+  restored = Coalition.restore(key, 1, coalition.save())
+  for token in tokens {
+    expect restored.own_visits(token) == never_came.own_visits(token)
+    for other in tokens {
+      expect restored.is_same_household(token, other) == never_came.is_same_household(token, other)
+    }
   }
 }
