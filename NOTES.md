@@ -1,12 +1,7 @@
 # Notes
 
 ## Open questions
-- Should clearing also forget the merges of a household that has no visits left? The ticket on
-  clearing says that a household with no visits is forgotten, and is like one that has never come.
-  But it changes only rule 17, and rule 5 says that merged records stay one household until staff
-  separate one. Forgetting the merge would give a family that comes back a limit for each of its
-  records. So rule 5 wins: a merged household loses its old visits but stays merged, and its records
-  still take room in a save. To have one forgotten, staff can separate its records and clear again.
+None.
 
 ## Rules that must always hold
 1. A visit on day d is allowed exactly when the household's visits on days d−29 through d, counting
@@ -16,7 +11,8 @@
 3. A refused or repeated entry costs a household nothing, and nor does another household's visit.
 4. A merge loses no visit and invents none, and counts a same-day visit at the same pantry once.
 5. Merged records stay one household, whichever of their details or tokens is used afterward, until
-   staff separate one. The others then stay one household, even if only that one had joined them.
+   staff separate one or forget the household. After a separation, the others stay one household,
+   even if only that one had joined them.
 6. No name, address or derived key leaves the package. Visits may be stored outside it, encrypted
    under the coalition's key.
 7. A visit that's entered late is judged only by the thirty days that end with it.
@@ -46,7 +42,7 @@
     the wrong one gone. If the wrong one isn't there, or the right one is refused, nothing changes.
     But one that keeps the date and the household is never refused for the limit, even a limit of 0,
     and never raises the household's count of visits on any day.
-19. Withdrawing, correcting and separating change no household but those named.
+19. Withdrawing, correcting, separating and forgetting change no household but those named.
 20. Staff can see a record's own visits and how many records its household has, but never the other
     records' details or tokens.
 21. A save from before rule 15 opens with the same households and visits. Each record of a merged
@@ -58,6 +54,10 @@
     several records of one household share counts once.
 24. After a clearing, a household of one record that has no visits takes no room in a save, and is
     like one that has never come. A merged household stays merged, by rule 5.
+25. Forgetting a household is refused, and changes nothing, if any of its records has a visit of any
+    date. So it never removes a visit.
+26. Otherwise its records are at once no longer merged, take no room in a save, and are each like one
+    that has never come. A forgotten merge never comes back through a save and restore.
 
 ## Other rules
 - A letter that touches a bracket, a hyphen or another sign doesn't stand alone, or else the o of

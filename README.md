@@ -30,11 +30,12 @@ fn main() {
 | `token(name, address)` | Returns a household's token. A section below says which spellings are alike. It fails if the name is blank, but the address may be. |
 | `is_allowed(token, date)` | Says whether there's room for one more visit, on days d−29 through d. |
 | `record(token, pantry, date)` | Makes that check, and records the visit if it passes. The same pantry on the same day counts once. |
-| `merge(one, other)` | Makes two records one household, until staff separate one. Both tokens keep working. |
+| `merge(one, other)` | Makes two records one household, until staff separate one or forget the household. Both tokens keep working. |
 | `withdraw(token, pantry, date)` | Takes a visit from a household and all of its records, given any of its tokens. It answers `withdrawn` or `no_such_visit`. |
 | `correct(token, pantry, date, token, pantry, date)` | Withdraws the first visit and records the second, as one step. The next section gives its answers. |
 | `separate(token)` | Makes a record a household by itself, with its own visits. The others stay one household, with theirs. It answers `separated` or `not_merged`. |
 | `clear_old_visits(today, first_kept)` | Removes every household's visits from before a day, for good. It answers `cleared(count)` or `too_recent`. |
+| `forget(token)` | Forgets a household and its merges, given any of its tokens, unless it has a visit. It answers `forgotten` or `has_visits`. |
 | `visits(token)` | Returns a household's visits, each a date and a pantry. |
 | `own_visits(token)` | Returns the visits that belong to this token's record. |
 | `record_count(token)` | Returns how many records the household has, counting this one and any with no visits. |
@@ -115,10 +116,30 @@ match coalition.clear_old_visits(today, first_kept) {
   save, and is just like one that has never come. Its token still works.
 - **A merged household isn't forgotten.** It loses its old visits like any other, but its records stay
   merged, and take a little room in a save. Otherwise the family would come back to a limit for each
-  record. To have it forgotten, separate its records and clear again.
+  record. To have it forgotten, call `forget`, as the next section shows.
 
 Clearing can't be undone. An earlier save can be restored and cleared too. But a save that was made
 before a clearing still holds the visits, so save again afterward, and delete the older copies.
+
+## Forgetting a household
+Staff need the details of only one of a household's records:
+
+```stet
+match coalition.forget(coalition.token("Ann Lee", "12 Elm St")) {
+  :forgotten => Console.print("Forgotten, with all of its records.")
+  :has_visits => Console.print("It still has visits. Nothing has changed.")
+}
+```
+
+- The answer is `has_visits` if any of its records has a visit, of any date. Clear or withdraw those
+  first. `visits` lists them.
+- Otherwise the answer is `forgotten`, even if it has never come. At once its records are no longer
+  merged, take no room in a save, and are each like one that has never come. Their tokens still work,
+  so a family that comes back has a limit for each record, until staff merge them again.
+- **Don't separate the record first.** The others would be another household, and forgetting that one
+  takes the details of one of them.
+
+A save that was made earlier still holds the household, so save again, and delete the older copies.
 
 ## Which spellings are one household
 - Case doesn't matter, except that Turkish ı and İ aren't paired with I and i.
@@ -172,7 +193,7 @@ doesn't run out. They say nothing about how hard a hash or a save is to break.
 **Merges**
 - After a merge, every token of either household has the visits of both, with a same-day visit at the
   same pantry counted once. Each record keeps its own visits. Other households are left alone, and no
-  call but `separate` splits a merged one.
+  call but `separate` or `forget` splits a merged one.
 - A merge never allows a visit that either household would have been refused.
 - A household has exactly the visits that belong to its records. `own_visits` gives a record's own,
   once each, and `record_count` counts exactly the household's records.

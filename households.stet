@@ -158,6 +158,12 @@ pub fn Households.clear_before(edit self, first_kept: Date) {
   @households.retain((_, found) => not found.history.visits.is_empty() or found.records.size > 1)
 }
 
+// Removes a record's household, with all of its records.
+pub fn Households.forget(edit self, id: HouseholdId) {
+  forgotten = @households.swap_remove(@kept_id(id)) else return
+  for record, _ in forgotten.records { @merged_into.swap_remove(record) }
+}
+
 pub fn Households.merge(edit self, one: HouseholdId, other: HouseholdId) {
   spec first = (old self).kept_id(one)
   spec second = (old self).kept_id(other)

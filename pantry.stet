@@ -32,6 +32,7 @@ pub type Outcome = recorded | already_recorded | over_limit
 
 pub type Withdrawal = withdrawn | no_such_visit
 pub type Separation = separated | not_merged
+pub type Forgetting = forgotten | has_visits
 
 // `already_recorded` means that the wrong visit was withdrawn, and the right one was there already.
 // After `no_such_visit` or `over_limit`, nothing has changed.
@@ -370,7 +371,7 @@ pub fn Coalition.separate(edit self, token: Token) -> Separation {
 
 // Removes every household's visits from before `first_kept`, for good. It refuses if that day is
 // later than 29 days before today. A visit that several records of one household share counts once.
-// A household that then has no visits is forgotten, unless it's a merged one, which stays merged.
+// A household that then has no visits is forgotten, unless it's a merged one, which takes `forget`.
 pub fn Coalition.clear_old_visits(edit self, today: Date, first_kept: Date) -> Clearing {
   claim (result == :too_recent) == (time.days_between(first_kept, today) < 29)
   claim if result == :too_recent { identical(self, old self) }
@@ -406,6 +407,16 @@ pub fn Coalition.clear_old_visits(edit self, today: Date, first_kept: Date) -> C
   count = (reveal @households).count_before(first_kept)
   (reveal @households).clear_before(first_kept)
   :cleared(count)
+}
+
+// Forgets a household, given any of its tokens. Its records are no longer merged, take no room in a
+// save, and are each like one that has never come. It refuses if the household has any visit.
+pub fn Coalition.forget(edit self, token: Token) -> Forgetting {
+  require @accepts(token)
+
+  if not @visits(token).is_empty() { return :has_visits }
+  (reveal @households).forget(household_id(token))
+  :forgotten
 }
 
 // Returns every visit and merge, and whose visits are whose, encrypted under the coalition's key

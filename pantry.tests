@@ -73,6 +73,7 @@ type Call =
   | merge_first
   | merge_second
   | separate
+  | forget
   | compare_first
   | compare_second
 
@@ -92,6 +93,7 @@ fn call_with(call: Call, token_key: [u8; 16]) {
     :merge_first => coalition.merge(token, own)
     :merge_second => coalition.merge(own, token)
     :separate => _ = coalition.separate(token)
+    :forget => _ = coalition.forget(token)
     :compare_first => _ = coalition.is_same_household(token, own)
     :compare_second => _ = coalition.is_same_household(own, token)
   }
@@ -198,7 +200,7 @@ test "a save that can't be read is refused, and isn't taken for an empty one" {
 // A token can't cross a port, so a coalition that tasks share is asked by a household's details.
 type SharedCoalition { coalition: Coalition }
 
-shared port Desk = SharedCoalition { is_allowed, record, move_visit, clear_old_visits }
+shared port Desk = SharedCoalition { is_allowed, record, move_visit, clear_old_visits, forget }
 
 fn SharedCoalition.is_allowed(self, name: Str, day: Date) -> Bool fails BlankName {
   @coalition.is_allowed(@coalition.token(name, ""), day)
@@ -222,6 +224,10 @@ fn SharedCoalition.move_visit(
 
 fn SharedCoalition.clear_old_visits(edit self, today: Date, first_kept: Date) -> Clearing {
   @coalition.clear_old_visits(today, first_kept)
+}
+
+fn SharedCoalition.forget(edit self, name: Str) -> Forgetting fails BlankName {
+  @coalition.forget(@coalition.token(name, ""))
 }
 
 test "when several pantries are told yes at once, only one gets the last visit"
@@ -264,4 +270,19 @@ test "when several pantries clear at once, one removes the old visit, and today'
   expect answers.count(answer => answer == :cleared(1)) == 1
   expect answers.count(answer => answer == :cleared(0)) == 3
   for number in 0..4 { expect not Desk.is_allowed("Household {number}", today) }
+}
+
+test "when some pantries forget a household as others record it, its one visit stays"
+    with Desk = SharedCoalition { coalition: Coalition.new(key, 1) } {
+  today = date("2027-01-07")
+  recorded = simulate(only: [], () => tasks.map_index(4, number => {
+    _ = Desk.forget("Ann Lee")
+    _ = tasks.sleep(1s)
+    outcome = Desk.record("Ann Lee", PantryId(number), today)
+    _ = tasks.sleep(1s)
+    expect Desk.forget("Ann Lee") == :has_visits
+    outcome == :recorded
+  }))
+
+  expect recorded.count(is_recorded => is_recorded) == 1
 }

@@ -1,4 +1,5 @@
 deps/food.pantry/pantry.stet
+pantry has: BlankName Clearing Coalition Correction Forgetting Limit Outcome PantryId RestoreError Separation Token Visit Withdrawal
 import food/pantry
 pub type Token = tokens.Token
 pub type BlankName = tokens.BlankName
@@ -8,6 +9,7 @@ pub type Limit = Int where it >= 0
 pub type Outcome = recorded | already_recorded | over_limit
 pub type Withdrawal = withdrawn | no_such_visit
 pub type Separation = separated | not_merged
+pub type Forgetting = forgotten | has_visits
 pub type Correction = corrected | already_recorded | no_such_visit | over_limit
 pub type Clearing = cleared(i128) | too_recent
 pub type RestoreError = wrong_key_or_damaged | unknown_format
@@ -27,6 +29,7 @@ pub fn Coalition.correct(edit self, wrong_token: Token, wrong_pantry: PantryId, 
 pub fn Coalition.merge(edit self, one: Token, other: Token) require @accepts(one) and @accepts(other)
 pub fn Coalition.separate(edit self, token: Token) -> Separation require @accepts(token)
 pub fn Coalition.clear_old_visits(edit self, today: Date, first_kept: Date) -> Clearing
+pub fn Coalition.forget(edit self, token: Token) -> Forgetting require @accepts(token)
 pub fn Coalition.save(self) -> List<u8>
 pub fn Coalition.restore(key: [u8; 16], limit: Limit, saved: [u8]) -> Coalition fails RestoreError
 deps/food.pantry/token.stet

@@ -1,7 +1,7 @@
 // Compares the package with a plain ledger that's written from the words of SPEC.md and the
 // tickets.
 
-import pantry { Clearing, Coalition, Correction, Outcome, PantryId, Visit, Withdrawal }
+import pantry { Clearing, Coalition, Correction, Forgetting, Outcome, PantryId, Visit, Withdrawal }
 import time { Date }
 
 // Few records, pantries and days, so that steps often overlap. A day's number is made of whole
@@ -32,6 +32,7 @@ type Step =
   | merge(Record, Record)
   | separate(Record)
   | clear(NamedVisit, ExtraDays, DaysAgo)
+  | forget(Record)
   | restart(SmallLimit?)
 
 // A merge or a separation only relabels records here, and repeats are dropped whenever the ledger
@@ -90,6 +91,16 @@ fn Ledger.clear(edit self, today: Int, first_kept: Int) -> Clearing {
   removed = @rows.filter(row => row.1 < first_kept).map(row => (@labels[row.0], row.1, row.2))
   @rows = @rows.filter(row => row.1 >= first_kept)
   :cleared(Set.of(removed).size)
+}
+
+fn Ledger.forget(edit self, record: Int) -> Forgetting {
+  if not @days_and_places(record).is_empty() { return :has_visits }
+  forgotten = @labels[record]
+  for other in 0..@labels.size {
+    if @labels[other] == forgotten { @labels[other] = (@labels.max() else 0) + 1 }
+  }
+
+  :forgotten
 }
 
 // Returns the record, day and place that staff give.
@@ -157,6 +168,7 @@ test "it agrees with a plain ledger" (first_limit: SmallLimit, steps: List<Step>
         expect coalition.clear_old_visits(date_of(today), date_of(first_kept))
           == ledger.clear(today, first_kept)
       }
+      :forget(record) => expect coalition.forget(tokens[record]) == ledger.forget(record)
       :restart(new_limit) => {
         limit = new_limit else limit
         coalition = Coalition.restore([9; 16], limit, coalition.save())

@@ -139,6 +139,16 @@ test "clearing all of a large earlier save leaves only its merges" {
   expect coalition.save().size == only_merges.save().size
 }
 
+test "a merged household in an earlier save can be forgotten, unless it has visits" {
+  var coalition = restored(merges_hex)
+  tokens = ["a", "b", "c", "d", "e", "f"].map(name => coalition.token(name, ""))
+  expect coalition.forget(tokens[each(0..4)]) == :has_visits
+  expect coalition.forget(tokens[each(4..6)]) == :forgotten
+
+  coalition = Coalition.restore(key, 3, coalition.save())
+  expect tokens.map(token => coalition.record_count(token)) == [4, 4, 4, 4, 1, 1]
+}
+
 test "a record that joins a household from an earlier save doesn't come to own its visits" {
   var coalition = restored(wrong_merge_hex)
   (a, _, c) = three_records()
