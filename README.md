@@ -222,13 +222,20 @@ doesn't run out. They say nothing about how hard a hash or a save is to break.
 - A clearing forgets a record exactly when it's left with no visits and isn't merged with another.
 - A clearing never changes whether a visit is allowed on the day that you give as today, or later.
 
+**Forgetting**
+- A household is forgotten exactly when it has no visits, and otherwise nothing changes. Either way,
+  every household and record keeps its visits.
+- Each of its records is then a household by itself, and its hash is gone from what's saved. No other
+  record is forgotten, and no other household is joined or split.
+- A forgotten merge doesn't come back, as long as you restore a save from after it was forgotten.
+
 **Saves**
 - A save that this version made always restores under its own key, with the limit that you give. The
   same tokens work, and each has the visits, own visits and merges that it had when you saved. So a
   withdrawn or cleared visit stays gone, as long as you restore a save from after that change.
 - A save holds the records' hashes, visits and merges and nothing else, encrypted in the format that
-  cipher.stet states. A record whose visits were all withdrawn is still in it, until a clearing
-  forgets it. Bytes that weren't encrypted that way under the key are refused.
+  cipher.stet states. A record whose visits were all withdrawn is still in it, until it's
+  forgotten. Bytes that weren't encrypted that way under the key are refused.
 - For a save from before records had their own visits, one step is proved: converting it keeps its
   visits and merges, and gives each record all of its household's visits. That `restore` reads such a
   save and converts it is only tested.

@@ -160,6 +160,20 @@ pub fn Households.clear_before(edit self, first_kept: Date) {
 
 // Removes a record's household, with all of its records.
 pub fn Households.forget(edit self, id: HouseholdId) {
+  spec kept = (old self).kept_id(id)
+
+  claim every other: HouseholdId {
+    @mentions(other) == ((old self).mentions(other) and (old self).kept_id(other) != kept)
+  }
+
+  claim every other: HouseholdId {
+    if (old self).kept_id(other) != kept {
+      @kept_id(other) == (old self).kept_id(other)
+        and @visits(other) == (old self).visits(other)
+        and every visit: Visit { @owns(other, visit) == (old self).owns(other, visit) }
+    }
+  }
+
   forgotten = @households.swap_remove(@kept_id(id)) else return
   for record, _ in forgotten.records { @merged_into.swap_remove(record) }
 }

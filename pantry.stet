@@ -413,6 +413,38 @@ pub fn Coalition.clear_old_visits(edit self, today: Date, first_kept: Date) -> C
 // save, and are each like one that has never come. It refuses if the household has any visit.
 pub fn Coalition.forget(edit self, token: Token) -> Forgetting {
   require @accepts(token)
+  claim (result == :forgotten) == (old self).visits(token).is_empty()
+  claim if result == :has_visits { identical(self, old self) }
+
+  // No household or record loses a visit, or gains one.
+  claim every other: Token {
+    if @accepts(other) { @visits(other) == (old self).visits(other) }
+  }
+
+  claim every other: Token, visit: Visit { @owns(other, visit) == (old self).owns(other, visit) }
+
+  // This household's records are parted from each other, and no others are joined or split.
+  claim every a: Token, b: Token {
+    if result == :forgotten and @accepts(a) and @accepts(b) {
+      @is_same_household(a, b)
+        == if (old self).is_same_household(a, token) {
+          is_same_record(a, b)
+        } else {
+          (old self).is_same_household(a, b)
+        }
+    }
+  }
+
+  // They're no longer remembered, and all other records are as they were.
+  claim every other: Token {
+    if result == :forgotten and @accepts(other) {
+      opened(@households).mentions(household_id(other))
+        == (opened(old @households).mentions(household_id(other))
+          and not (old self).is_same_household(other, token))
+    }
+  }
+
+  claim @limit == old @limit and identical(@issuer, old @issuer)
 
   if not @visits(token).is_empty() { return :has_visits }
   (reveal @households).forget(household_id(token))

@@ -189,6 +189,25 @@ pub fn clear_then_separate(
   answer
 }
 
+// After a restart, nothing ties a forgotten record to any other, and it has no visits.
+pub fn forget_then_restart(
+  take before: Coalition,
+  key: [u8; 16],
+  named: Token,
+  record: Token,
+  other: Token,
+) -> Coalition {
+  proved require before.has_key(key)
+  require before.accepts(named) and before.accepts(record) and before.accepts(other)
+  require before.is_same_household(record, named) and before.visits(named).is_empty()
+  claim succeeds and result.is_same_household(record, other) == is_same_record(record, other)
+  claim succeeds and result.record_count(record) == 1 and result.visits(record).is_empty()
+
+  _ = before.forget(named)
+  proof restart_loses_nothing(before, key, before.limit, record, other)
+  Coalition.restore(key, before.limit, before.save())
+}
+
 // A restart always succeeds, and loses no token, visit or merge, nor whose visits are whose. Only
 // the limit may change.
 pub proof fn restart_loses_nothing(
