@@ -86,6 +86,18 @@ household's records. In any other correction, the right visit is judged with the
 the thirty days that end with it. A separation is never refused for the limit, and the record may be
 merged again.
 
+**Any wrong merge can lose a real visit, and nothing warns of it.** A household has at most one visit
+to a pantry on a day, and the package can't tell two families from one that was entered twice.
+- If both families come to one pantry on one day, the second is answered `already_recorded`, and lacks
+  that visit after a separation.
+- If both had that visit before the merge, withdrawing or correcting it for one takes it from the
+  other too.
+
+To mend that, separate the records first. Then compare each family's `visits` with the pantries' own
+lists, since the package keeps no trace of what was lost, and `record` each missing visit with that
+family's token and the day that it came. It's judged like any entry, so it's refused if the family
+was already at its limit on that day.
+
 **Earlier saves don't say whose visits a merged household's were.** They still open, with the same
 households and visits, but each record of a merged household owns all that the household had in that
 save. So after a separation both sides have those visits, and staff can withdraw the extra ones.
@@ -211,7 +223,8 @@ doesn't run out. They say nothing about how hard a hash or a save is to break.
   Nothing else changes.
 - A record is separated exactly when its household has another, and otherwise nothing changes. The
   other records stay one household, each side has exactly the visits that belong to its records, and
-  none is lost. Other households are left alone.
+  none that the household had is lost. Other households are left alone. That doesn't bring back a
+  visit that was lost during a wrong merge.
 
 **Clearing**
 - A clearing is refused exactly when the first day to keep is later than 29 days before the day that

@@ -273,6 +273,32 @@ test "a correction that's already recorded doesn't give the visit to another rec
   expect [a, b, c].map(token => own_visits(coalition, token).size) == [1, 0, 0]
 }
 
+test "a visit that a wrong merge took for a repeat is recorded after the separation" {
+  var coalition = Coalition.new(key, 1)
+  (a, b, _) = three_records()
+  coalition.merge(a, b)
+  enter(edit coalition, a, ["01-07@1"])
+  expect coalition.record(b, north, date("2027-01-07")) == :already_recorded
+  expect coalition.separate(b) == :separated
+  expect visits(coalition, b) == []
+
+  enter(edit coalition, b, ["01-07@1"])
+  expect [a, b].all(token => visits(coalition, token) == ["01-07@1"])
+}
+
+test "a visit that a correction took from a wrongly merged family is recorded after the separation" {
+  var coalition = Coalition.new(key, 1)
+  (a, b, _) = three_records()
+  for token in [a, b] { enter(edit coalition, token, ["01-07@1"]) }
+  coalition.merge(a, b)
+  expect correct(edit coalition, (a, "01-07@1"), (a, "01-07@2")) == :corrected
+  expect coalition.separate(b) == :separated
+  expect visits(coalition, a) == ["01-07@2"] and visits(coalition, b) == []
+
+  enter(edit coalition, b, ["01-07@1"])
+  expect not coalition.is_allowed(b, date("2027-01-08"))
+}
+
 test "two families that were wrongly merged lose half their visits, until they're separated" {
   var coalition = Coalition.new(key, 2)
   (a, b, _) = three_records()
