@@ -277,11 +277,18 @@ doesn't run out. They say nothing about how hard a hash or a save is to break.
   such as "P.O. Box 4" or "‘Ofa" looks as if it had never come. Rule 12 of NOTES.md says which.
 - **Left to chance:** a token holds a 64-bit SipHash, so among 100,000 households, the odds that any
   two share one are about 1 in 4 billion. A key's fingerprint has 64 bits too.
-- **Not hidden:** a save's size, which tells roughly how many households, merges and visits there
-  are, and whether two saves are the same. If you save after each change, the sizes show which
-  visits were first visits or a merged household's, which changes were withdrawals, merges,
-  separations or clearings, and roughly how many visits those involved. Nor can `restore` tell an
-  older save from the latest one.
+- **Not hidden:** a save's size, since saves aren't padded, and whether two saves are the same. Nor
+  can `restore` tell an older save from the latest one. A size tells roughly how many households,
+  merges and visits there are. If you save after each change, the sizes also show:
+  - Which visits were first visits or a merged household's, which changes were withdrawals, merges,
+    separations, clearings or the forgetting of a household, and roughly how many visits and records
+    those involved.
+  - **Which pantry was visited,** as far as the size of its number tells, in an entry, a withdrawal
+    or a correction. A visit usually adds 4 bytes for pantries 0 to 23, 5 for 24 to 255, and 6 or more
+    from 256 up. So it's best to number all the pantries within one of the first two ranges.
+  - **A little about a derived key.** About one in 256 is small enough to take a byte less, which sets
+    that record apart from most others.
+  - That a visit has an odd date, since one outside the years 1971 to 2148 can have another size.
 - **Open to guesses:** whoever has the key, or can just call the `Coalition`, can test a guess at who a
   token stands for, and can look up the visits of anyone whose name and address they know.
 - **Not reviewed:** no cryptographer has read Stet's SipHash and SHA-256, or cipher.stet.
