@@ -40,6 +40,14 @@ fn run_city() {
     confirm(restored.visits(token).size == expected, "each household has its own visits")
   }
 
+  // Each merge of records 5 and 6 left its household over the limit.
+  for n in 0..household_count by 20 {
+    token = tokens[n + 5]
+    answer = restored.correct(token, PantryId((n + 5) % 3), day(30), token, PantryId(3), day(30))
+    confirm(answer == :corrected, "a pantry is put right over the limit")
+    confirm(restored.forget(token) == :has_visits, "a household with visits isn't forgotten")
+  }
+
   // Staff undo half of the merges, and put two of every household's visits right.
   for n in 0..household_count by 20 {
     confirm(restored.separate(tokens[n + 5]) == :separated, "a merged record is separated")
@@ -74,6 +82,12 @@ fn run_city() {
     confirm(restored.visits(token).is_empty(), "no visit is left")
     confirm((restored.record_count(token) == 2) == (n % 20 is 0 | 3), "merges outlast the visits")
   }
+
+  for token in tokens {
+    confirm(restored.forget(token) == :forgotten, "a household is forgotten")
+  }
+
+  confirm(restored.save() == Coalition.new(key, 2).save(), "nothing is left of the city")
 }
 
 // Each year, a fifth of the 20,000 households stop coming, and as many new ones start.
@@ -144,6 +158,10 @@ fn run_many_records() {
 
   confirm(coalition.clear_old_visits(day(1_000), day(900)) == :cleared(900), "most are cleared")
   confirm(coalition.record_count(tokens[0]) == tokens.size, "records with no visits stay merged")
+
+  confirm(coalition.clear_old_visits(day(1_029), day(1_000)) == :cleared(100), "so are the rest")
+  confirm(coalition.forget(tokens[500]) == :forgotten, "one token forgets them all")
+  confirm(coalition.save() == Coalition.new(key, 1).save(), "none of the records is left")
 }
 
 fn run_long_name() {
