@@ -88,8 +88,8 @@ merged again.
 
 **Any wrong merge can lose a real visit, and nothing warns of it.** A household has at most one visit
 to a pantry on a day, and the package can't tell two families from one that was entered twice.
-- If both families come to one pantry on one day, the second is answered `already_recorded`, and lacks
-  that visit after a separation.
+- If both families come to one pantry on one day, the second is answered `already_recorded`, and
+  lacks that visit after a separation.
 - If both had that visit before the merge, withdrawing or correcting it for one takes it from the
   other too.
 
@@ -271,8 +271,9 @@ doesn't run out. They say nothing about how hard a hash or a save is to break.
   given a name or an address, can't change the coalition, and so can't keep them there.
 - **Checked on every call:** that a token was made under this coalition's key.
 - **Only tested:** the rules on spelling, that earlier saves still find their households, that a save
-  doesn't show a derived key or repeat its key stream, and that tasks can share a coalition.
-  100,000 households with 2.4 million visits and 10,000 merges took about 3 seconds and 200 MB.
+  doesn't show a derived key or repeat its key stream, the sizes that are given below, and that tasks
+  can share a coalition. 100,000 households with 2.4 million visits and 10,000 merges took about 3
+  seconds and 200 MB.
 - **Not always found:** in a save from before the spelling rules changed, a household with details
   such as "P.O. Box 4" or "‘Ofa" looks as if it had never come. Rule 12 of NOTES.md says which.
 - **Left to chance:** a token holds a 64-bit SipHash, so among 100,000 households, the odds that any
@@ -284,10 +285,10 @@ doesn't run out. They say nothing about how hard a hash or a save is to break.
     separations, clearings or the forgetting of a household, and roughly how many visits and records
     those involved.
   - **Which pantry was visited,** as far as the size of its number tells, in an entry, a withdrawal
-    or a correction. A visit usually adds 4 bytes for pantries 0 to 23, 5 for 24 to 255, and 6 or more
-    from 256 up. So it's best to number all the pantries within one of the first two ranges.
-  - **A little about a derived key.** About one in 256 is small enough to take a byte less, which sets
-    that record apart from most others.
+    or a correction. A visit usually adds 4 bytes for pantries 0 to 23, 5 for 24 to 255, and 6 or
+    more from 256 up. So it's best to number all the pantries within one of the first two ranges.
+  - **A little about a derived key.** About one in 256 is small enough to take a byte less, which
+    sets that record apart from most others.
   - That a visit has an odd date, since one outside the years 1971 to 2148 can have another size.
 - **Open to guesses:** whoever has the key, or can just call the `Coalition`, can test a guess at who a
   token stands for, and can look up the visits of anyone whose name and address they know.
