@@ -1,4 +1,4 @@
-// Draws details, retypes them in many ways, and compares the package with the rule in NOTES.md. It
+// Draws details, retypes them in many ways, and compares the package with rule 11 of NOTES.md. It
 // catches both a household that gets two records and two households that get one.
 
 import pantry { Coalition }
