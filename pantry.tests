@@ -183,6 +183,27 @@ test "a token from before a restart still works, and another coalition's still d
   expect not restored.accepts(Coalition.new(other_key, 1).token("Annie Lee", "12 Elm St"))
 }
 
+test "a pantry's number survives a restart, even if it's negative or the largest" {
+  var coalition = Coalition.new(key, 3)
+  ann = coalition.token("Ann Lee", "12 Elm St")
+  today = date("2027-01-07")
+  entered = [-1, 1, Int.max_value()].map(number => Visit { date: today, pantry: PantryId(number) })
+  for visit in entered {
+    expect coalition.record(ann, visit.pantry, today) == :recorded
+  }
+
+  coalition = Coalition.restore(key, 3, coalition.save())
+  expect coalition.visits(ann) == entered
+  expect coalition.record(ann, PantryId(-1), today) == :already_recorded
+  expect coalition.record(ann, PantryId(0), today) == :over_limit
+}
+
+test "the error for an empty save says what may be wrong" {
+  var message = ""
+  { _ = Coalition.restore(key, 1, []) } catch e { message = "{e}" }
+  expect message == "the saved visits are damaged, or were saved under another key"
+}
+
 test "a save doesn't show a derived key" {
   coalition = coalition_with_a_merge()
   derived = u64(household_id(coalition.token(each("Ann Lee", "Annie Lee"), "12 Elm St")))

@@ -56,6 +56,15 @@ test "a separated record is a household of its own, and is forgotten apart from 
   expect coalition.save() == Coalition.new(key, 1).save()
 }
 
+test "both sides of a separation are forgotten without a clearing" {
+  var coalition = Coalition.new(key, 1)
+  (a, b, _) = three_records()
+  coalition.merge(a, b)
+  expect coalition.separate(each(a, b)) == :separated
+  expect coalition.forget(a) == :forgotten and coalition.forget(b) == :forgotten
+  expect coalition.save().size == 42 and coalition.save() == Coalition.new(key, 1).save()
+}
+
 type Record = Int where 0 <= it < 8
 type Event = visit(Record) | merge(Record, Record)
 

@@ -316,3 +316,43 @@ test "two families that were wrongly merged lose half their visits, until they'r
 
   expect refused == if is_put_right { 0 } else { 24 }
 }
+
+test "a record that was left behind in a separation can be merged and separated again" {
+  var coalition = Coalition.new(key, 3)
+  (a, b, c) = three_records()
+  enter(edit coalition, a, ["01-04@1"])
+  coalition.merge(a, b)
+  expect coalition.separate(b) == :separated
+  enter(edit coalition, a, ["01-05@1"])
+  coalition.merge(c, a)
+  enter(edit coalition, c, ["01-06@2"])
+  coalition.merge(a, c)
+  expect not coalition.is_allowed(a, date("2027-01-07"))
+
+  expect coalition.separate(c) == :separated
+  expect visits(coalition, a) == ["01-04@1", "01-05@1"]
+  expect visits(coalition, b) == [] and visits(coalition, c) == ["01-06@2"]
+  expect [a, b, c].all(token => coalition.record_count(token) == 1)
+}
+
+test "a correction to an earlier day is judged like a late entry" {
+  var coalition = Coalition.new(key, 1)
+  (a, _, _) = three_records()
+  enter(edit coalition, a, ["01-07@1", "02-10@1"])
+  expect correct(edit coalition, (a, "02-10@1"), (a, "01-05@1")) == :corrected
+  expect visits(coalition, a) == ["01-05@1", "01-07@1"]
+  expect not coalition.is_allowed(a, date("2027-02-05"))
+  expect coalition.is_allowed(a, date("2027-02-06"))
+}
+
+test "a visit that a wrong merge lost can't be recorded again if its family was at the limit" {
+  var coalition = Coalition.new(key, 1)
+  (a, b, _) = three_records()
+  enter(edit coalition, a, ["01-07@1"])
+  enter(edit coalition, b, ["01-07@1", "01-05@2"])
+  coalition.merge(a, b)
+  expect withdraw(edit coalition, a, "01-07@1") == :withdrawn
+  expect coalition.separate(b) == :separated
+  expect coalition.record(b, north, date("2027-01-07")) == :over_limit
+  expect visits(coalition, a) == [] and visits(coalition, b) == ["01-05@2"]
+}

@@ -4,7 +4,7 @@ import codec
 import pantry { Coalition, PantryId, Visit }
 import time
 import /helpers { date, key, north }
-import /tests/records { enter, three_records, visits, withdraw }
+import /tests/records { enter, own_visits, three_records, visits, withdraw }
 
 // The first version of the package wrote this, so don't make it again with a later one. Each of the
 // households below visited its own pantry on 2027-01-07, and the first was merged with Annie Lee.
@@ -155,4 +155,33 @@ test "a record that joins a household from an earlier save doesn't come to own i
   if each(true, false) { coalition.merge(a, c) } else { coalition.merge(c, a) }
   expect coalition.separate(c) == :separated
   expect visits(coalition, a) == ["01-04@1", "01-05@2"] and visits(coalition, c) == ["01-06@1"]
+}
+
+// A version that knew whose visits were whose wrote this, under a key of sixteen 9s, so don't make
+// it again with a later one. It recorded A 01-04@1, B 01-04@1, B 01-05@2 and C 01-06@1, merged A
+// with B and C with D, and separated D. So C and D are the two shapes of a household of one record.
+const own_visits_hex =
+  "f96de8080452926c542e524c29718c22d8ad8e2a5bbbba4bb23abecbb3d82c661a8242781dcd0dec10"
+    + "e2b1e2f7c4da84398cd5450ec7fe0d75cfc45c931be34eb4fef11fcadaddf164f351517caa7e64f0f1"
+    + "38fd36b5836441026b1cd28d12c3523110ae254c06102e268a380a5e0010772de8fe56cf19a014a9af"
+    + "58b55f55181cfdc2771acadd284650558189a75ae2c650a4829a5717d1b4dcc47bd69ad683dc557175"
+    + "1f90cd3b089cf923b36d6deb8dc36dee640c6c8a001bb7e2749e308de3c62d84bd145bada57720de90"
+
+test "a save that says whose visits are whose keeps its owners, merges and separations" {
+  saved = codec.from_hex(own_visits_hex) else panic("the save is in hex")
+  var coalition = Coalition.restore([9; 16], 2, saved)
+  a = coalition.token("Ann Lee", "12 Elm St")
+  b = coalition.token("Anne Lee", "12 Elm St")
+  c = coalition.token("Ann Lee", "12 Elm Street")
+  d = coalition.token("Bo Diaz", "")
+  expect [a, b, c, d].map(token => coalition.record_count(token)) == [2, 2, 1, 1]
+  expect own_visits(coalition, a) == ["01-04@1"]
+  expect own_visits(coalition, b) == ["01-04@1", "01-05@2"]
+  expect own_visits(coalition, c) == ["01-06@1"] and own_visits(coalition, d) == []
+  expect not coalition.is_allowed(a, date("2027-01-07"))
+
+  expect coalition.separate(c) == :not_merged
+  enter(edit coalition, c, ["01-07@2"])
+  expect coalition.separate(a) == :separated
+  expect visits(coalition, a) == ["01-04@1"] and visits(coalition, b) == ["01-04@1", "01-05@2"]
 }

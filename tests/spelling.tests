@@ -43,6 +43,18 @@ test "lone letters join in any script, even if they carry a vowel sign or compos
   expect is_same((one, ""), (other, ""))
 }
 
+test "initials that spell a word are that word" {
+  expect is_same(("A. L. Lee", "12 Elm St"), ("Al Lee", "12 Elm St"))
+}
+
+test "a whole row of lone letters joins, even across a comma" {
+  expect not is_same(("Ann Lee", "Apt B, P.O. Box 4"), ("Ann Lee", "Apt B, PO Box 4"))
+}
+
+test "the Turkish dotless i isn't paired with I" {
+  expect not is_same(("Ayşe Yılmaz", ""), ("AYŞE YILMAZ", ""))
+}
+
 test "ß is the same as ss even where it stands alone, so it doesn't join" {
   expect is_same(("ß A", ""), ("ss a", ""))
   expect not is_same(("ß A", ""), ("ssa", ""))
@@ -124,6 +136,12 @@ test "a control character is ignored, unless it's a space such as a tab" {
 test "a name of only breaks and ignored characters is blank" {
   name = each("\u{7f}", "。", " \u{60c} \u{1}")
   expect Coalition.new(key, 1).token(name, "12 Elm St") fails BlankName {}
+}
+
+test "the error for a blank name says so" {
+  var message = ""
+  { _ = Coalition.new(key, 1).token(" ", "12 Elm St") } catch e { message = "{e}" }
+  expect message == "a household's name can't be blank"
 }
 
 // These are a prime, a reversed quote, a Greek tonos, a half ring, a danda and a middle dot.
