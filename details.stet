@@ -2,7 +2,7 @@
 
 import unicode
 
-// Returns the bytes that stand for a household, or none if its name is blank. The address may be
+// Returns the bytes that stand for a record, or none if its name is blank. The address may be
 // blank, since not everyone has one.
 pub fn standard_form(name: Str, address: Str) -> List<u8>? {
   standard_name = standardize(name)

@@ -53,12 +53,12 @@ pub fn History.clear_before(edit self, first_kept: Date) {
   @visits.retain(visit => visit.date >= first_kept)
 }
 
-pub fn History.filter(self, is_kept: pure fn(Visit) -> Bool) -> History {
+pub fn History.filter(self, is_wanted: pure fn(Visit) -> Bool) -> History {
   claim every visit: Visit {
-    result.visits.has(visit) == (@visits.has(visit) and is_kept(visit))
+    result.visits.has(visit) == (@visits.has(visit) and is_wanted(visit))
   }
 
-  History { visits: @visits.filter(is_kept) }
+  History { visits: @visits.filter(is_wanted) }
 }
 
 // Counts the visits in the thirty days that end with `last`.

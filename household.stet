@@ -3,13 +3,13 @@
 import bytes { Bytes }
 import time { Date }
 import ./history { History, Visit }
-import ./token { HouseholdId }
+import ./token { RecordId }
 
 pub type Household {
   pub readonly history: History,
   // Each record's own visits. Most records are never merged, so to save room, this stays empty
   // until the first merge, and the only record owns the whole history.
-  pub readonly records: Map<HouseholdId, Set<Visit>>,
+  pub readonly records: Map<RecordId, Set<Visit>>,
 }
   // The history is exactly the visits that belong to the records.
   // allow(slow-guard): a household makes hundreds of visits, and only our own saves are read
@@ -29,19 +29,19 @@ pub fn Household.new(take history: History = History.new()) -> Household {
 }
 
 // Whether a visit belongs to a record, which has to be one of this household's.
-pub fn Household.owns(self, id: HouseholdId, visit: Visit) -> Bool {
+pub fn Household.owns(self, id: RecordId, visit: Visit) -> Bool {
   if @records.get(id) is some(own) { own.has(visit) } else { @history.visits.has(visit) }
 }
 
-pub fn Household.add(edit self, id: HouseholdId, visit: Visit) {
+pub fn Household.add(edit self, id: RecordId, visit: Visit) {
   proved require @records.is_empty() or @records.has(id)
 
   spec before = old @history.visits
 
   claim @history.visits == if before.has(visit) { before } else { before + [visit] }
-  claim every other: HouseholdId { @records.has(other) == (old @records).has(other) }
+  claim every other: RecordId { @records.has(other) == (old @records).has(other) }
   claim @records.is_empty() == (old @records).is_empty()
-  claim every other: HouseholdId, any_visit: Visit {
+  claim every other: RecordId, any_visit: Visit {
     if @records.has(other) or other == id {
       @owns(other, any_visit)
         == ((old self).owns(other, any_visit) or (other == id and any_visit == visit))
@@ -55,8 +55,8 @@ pub fn Household.add(edit self, id: HouseholdId, visit: Visit) {
 // Takes a visit from all of the records that have it.
 pub fn Household.remove(edit self, visit: Visit) {
   claim @history.visits == (old @history.visits).filter(other => other != visit)
-  claim every id: HouseholdId { @records.has(id) == (old @records).has(id) }
-  claim every id: HouseholdId, other: Visit {
+  claim every id: RecordId { @records.has(id) == (old @records).has(id) }
+  claim every id: RecordId, other: Visit {
     @owns(id, other) == (other != visit and (old self).owns(id, other))
   }
 
@@ -67,8 +67,8 @@ pub fn Household.remove(edit self, visit: Visit) {
 // Takes the visits before a day from all of the records.
 pub fn Household.clear_before(edit self, first_kept: Date) {
   claim @history.visits == (old @history.visits).filter(visit => visit.date >= first_kept)
-  claim every id: HouseholdId { @records.has(id) == (old @records).has(id) }
-  claim every id: HouseholdId, visit: Visit {
+  claim every id: RecordId { @records.has(id) == (old @records).has(id) }
+  claim every id: RecordId, visit: Visit {
     @owns(id, visit) == (visit.date >= first_kept and (old self).owns(id, visit))
   }
 
@@ -77,15 +77,13 @@ pub fn Household.clear_before(edit self, first_kept: Date) {
 }
 
 // Lists a record as an owner of the whole history, unless it's listed already.
-pub fn Household.list_record(edit self, id: HouseholdId) {
+pub fn Household.list_record(edit self, id: RecordId) {
   claim @history.visits == old @history.visits
-  claim every other: HouseholdId {
+  claim every other: RecordId {
     @records.has(other) == (other == id or (old @records).has(other))
   }
 
-  claim every other: HouseholdId, visit: Visit {
-    @owns(other, visit) == (old self).owns(other, visit)
-  }
+  claim every other: RecordId, visit: Visit { @owns(other, visit) == (old self).owns(other, visit) }
 
   if not @records.has(id) { @records[id] = Set.of(@history.visits) }
 }
@@ -99,21 +97,21 @@ pub fn Household.absorb(edit self, other: Household) {
       == ((old @history.visits).has(visit) or other.history.visits.has(visit))
   }
 
-  claim every id: HouseholdId {
+  claim every id: RecordId {
     @records.has(id) == ((old @records).has(id) or other.records.has(id))
   }
 
-  claim every id: HouseholdId, visit: Visit {
+  claim every id: RecordId, visit: Visit {
     if (old @records).has(id) { @owns(id, visit) == (old self).owns(id, visit) }
   }
 
-  claim every id: HouseholdId, visit: Visit {
+  claim every id: RecordId, visit: Visit {
     if other.records.has(id) { @owns(id, visit) == other.owns(id, visit) }
   }
 
   @history.add_all(other.history.visits)
   for id, own in other.records {
-    invariant every listed: HouseholdId {
+    invariant every listed: RecordId {
       identical(
         @records.get(listed),
         if other.records.has(listed) and not _rest.has(listed) {
@@ -129,18 +127,18 @@ pub fn Household.absorb(edit self, other: Household) {
 }
 
 // Returns a record as a household by itself, and leaves this one with the other records' visits.
-pub fn Household.split_off(edit self, id: HouseholdId) -> Household {
+pub fn Household.split_off(edit self, id: RecordId) -> Household {
   proved require @records.has(id)
   claim result.records.is_empty()
   claim every visit: Visit {
     result.history.visits.has(visit) == (old self).owns(id, visit)
   }
 
-  claim every other: HouseholdId {
+  claim every other: RecordId {
     @records.has(other) == (other != id and (old @records).has(other))
   }
 
-  claim every other: HouseholdId, visit: Visit {
+  claim every other: RecordId, visit: Visit {
     if @records.has(other) { @owns(other, visit) == (old self).owns(other, visit) }
   }
 

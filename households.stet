@@ -4,24 +4,24 @@ import bytes { Bytes }
 import time { Date }
 import ./history { History, Visit }
 import ./household { Household }
-import ./token { HouseholdId }
+import ./token { RecordId }
 
-// Each record has an id, and a household is kept under the id of one of its records.
-pub type Households {
-  households: Map<HouseholdId, Household>,
-  merged_into: Map<HouseholdId, HouseholdId>,
-}
+// Each record has an id. A household is filed under the id of one of its records, which is its
+// filing id, and `merged_into` leads there from each of its other records.
+pub type Households { households: Map<RecordId, Household>, merged_into: Map<RecordId, RecordId> }
   // There are no chains of merges, so one lookup finds a record's household.
-  claim every _, kept in @merged_into { not @merged_into.has(kept) }
+  claim every _, filing_id in @merged_into { not @merged_into.has(filing_id) }
 
   // A merged household lists all of its records, and no others.
-  claim every id, kept in @merged_into {
-    @households.get(kept) is some(found) and found.records.has(id) and found.records.has(kept)
+  claim every id, filing_id in @merged_into {
+    @households.get(filing_id) is some(found)
+      and found.records.has(id)
+      and found.records.has(filing_id)
   }
-  claim every kept, _ in @households { not @merged_into.has(kept) }
+  claim every filing_id, _ in @households { not @merged_into.has(filing_id) }
   // allow(slow-guard): this looks at each record once
-  claim every kept, found in @households {
-    every id, _ in found.records { id == kept or @merged_into.get(id) == kept }
+  claim every filing_id, found in @households {
+    every id, _ in found.records { id == filing_id or @merged_into.get(id) == filing_id }
   }
 
 pub Households is Bytes {
@@ -32,29 +32,29 @@ pub Households is Bytes {
 
 pub fn Households.new() -> Households { Households { households: Map(), merged_into: Map() } }
 
-// Returns the id that a record's household is kept under.
-pub fn Households.kept_id(self, id: HouseholdId) -> HouseholdId { @merged_into.get(id) else id }
+// Returns the id that a record's household is filed under.
+pub fn Households.filing_id(self, id: RecordId) -> RecordId { @merged_into.get(id) else id }
 
-pub fn Households.visits(self, id: HouseholdId) -> [Visit] {
-  if @households.get(@kept_id(id)) is some(found) { found.history.visits } else { [] }
+pub fn Households.visits(self, id: RecordId) -> [Visit] {
+  if @households.get(@filing_id(id)) is some(found) { found.history.visits } else { [] }
 }
 
-pub fn Households.owns(self, id: HouseholdId, visit: Visit) -> Bool {
-  @households.get(@kept_id(id)) is some(found) and found.owns(id, visit)
+pub fn Households.owns(self, id: RecordId, visit: Visit) -> Bool {
+  @households.get(@filing_id(id)) is some(found) and found.owns(id, visit)
 }
 
-pub fn Households.record_count(self, id: HouseholdId) -> Size {
+pub fn Households.record_count(self, id: RecordId) -> Size {
   claim result == @record_ids(id).size
 
-  if @households.get(@kept_id(id)) is some(found) { max(found.records.size, 1) } else { 1 }
+  if @households.get(@filing_id(id)) is some(found) { max(found.records.size, 1) } else { 1 }
 }
 
 // The ids of a household's records, once each.
-pub spec fn Households.record_ids(self, id: HouseholdId) -> [HouseholdId] {
+pub spec fn Households.record_ids(self, id: RecordId) -> [RecordId] {
   claim result.all_distinct(other => other)
-  claim every other: HouseholdId { result.has(other) == (@kept_id(other) == @kept_id(id)) }
+  claim every other: RecordId { result.has(other) == (@filing_id(other) == @filing_id(id)) }
 
-  if @households.get(@kept_id(id)) is some(found) and not found.records.is_empty() {
+  if @households.get(@filing_id(id)) is some(found) and not found.records.is_empty() {
     found.records.keys()
   } else {
     [id]
@@ -62,23 +62,23 @@ pub spec fn Households.record_ids(self, id: HouseholdId) -> [HouseholdId] {
 }
 
 // One of the records that a household's visit belongs to. There always is one.
-pub spec fn Households.owner(self, id: HouseholdId, visit: Visit) -> HouseholdId {
-  claim @kept_id(result) == @kept_id(id)
+pub spec fn Households.owner(self, id: RecordId, visit: Visit) -> RecordId {
+  claim @filing_id(result) == @filing_id(id)
   claim @owns(result, visit) == @visits(id).has(visit)
 
   @record_ids(id).first_where(record => @owns(record, visit)) else id
 }
 
 // Whether a record's id is anywhere in these households, and so takes room in a save.
-pub spec fn Households.mentions(self, id: HouseholdId) -> Bool {
+pub spec fn Households.mentions(self, id: RecordId) -> Bool {
   @households.has(id) or @merged_into.has(id)
 }
 
 // What's read back from a save gives the same answers about a record.
-pub proof fn copies_agree(original: Households, id: HouseholdId) {
+pub proof fn copies_agree(original: Households, id: RecordId) {
   claim every copied: Households {
     if bytes.is_copy<Households>(copied, original) {
-      copied.kept_id(id) == original.kept_id(id)
+      copied.filing_id(id) == original.filing_id(id)
         and copied.visits(id) == original.visits(id)
         and copied.record_count(id) == original.record_count(id)
         and every visit: Visit { copied.owns(id, visit) == original.owns(id, visit) }
@@ -86,45 +86,45 @@ pub proof fn copies_agree(original: Households, id: HouseholdId) {
   }
 }
 
-pub fn Households.add(edit self, id: HouseholdId, visit: Visit) {
+pub fn Households.add(edit self, id: RecordId, visit: Visit) {
   spec before = (old self).visits(id)
 
   claim identical(@merged_into, old @merged_into)
-  claim every other: HouseholdId {
+  claim every other: RecordId {
     @visits(other)
-      == if @kept_id(other) == @kept_id(id) and not before.has(visit) {
+      == if @filing_id(other) == @filing_id(id) and not before.has(visit) {
         before + [visit]
       } else {
         (old self).visits(other)
       }
   }
 
-  claim every other: HouseholdId, any_visit: Visit {
+  claim every other: RecordId, any_visit: Visit {
     @owns(other, any_visit)
       == ((old self).owns(other, any_visit) or (other == id and any_visit == visit))
   }
 
-  @households.get_or_insert(@kept_id(id), Household.new()).add(id, visit)
+  @households.get_or_insert(@filing_id(id), Household.new()).add(id, visit)
 }
 
-pub fn Households.remove(edit self, id: HouseholdId, visit: Visit) {
+pub fn Households.remove(edit self, id: RecordId, visit: Visit) {
   claim identical(@merged_into, old @merged_into)
-  claim every other: HouseholdId {
+  claim every other: RecordId {
     @visits(other)
-      == if @kept_id(other) == @kept_id(id) {
-        (old self).visits(other).filter(kept => kept != visit)
+      == if @filing_id(other) == @filing_id(id) {
+        (old self).visits(other).filter(any_visit => any_visit != visit)
       } else {
         (old self).visits(other)
       }
   }
 
-  claim every other: HouseholdId, any_visit: Visit {
+  claim every other: RecordId, any_visit: Visit {
     @owns(other, any_visit)
       == ((old self).owns(other, any_visit)
-        and not (@kept_id(other) == @kept_id(id) and any_visit == visit))
+        and not (@filing_id(other) == @filing_id(id) and any_visit == visit))
   }
 
-  if edit @households.get(@kept_id(id)) is some(found) { found.remove(visit) }
+  if edit @households.get(@filing_id(id)) is some(found) { found.remove(visit) }
 }
 
 // Counts the visits before a day, in all households.
@@ -137,57 +137,58 @@ pub fn Households.count_before(self, first_kept: Date) -> i128 {
     .sum()
 }
 
-// Removes the visits before a day, and forgets the households that are left with nothing to keep.
+// Removes the visits before a day, and forgets the households that then have no visit or merge.
 pub fn Households.clear_before(edit self, first_kept: Date) {
   claim identical(@merged_into, old @merged_into)
-  claim every id: HouseholdId {
+  claim every id: RecordId {
     @visits(id) == (old self).visits(id).filter(visit => visit.date >= first_kept)
   }
 
-  claim every id: HouseholdId, visit: Visit {
+  claim every id: RecordId, visit: Visit {
     @owns(id, visit) == (visit.date >= first_kept and (old self).owns(id, visit))
   }
 
-  claim every id: HouseholdId {
+  claim every id: RecordId {
     @mentions(id) == (not @visits(id).is_empty() or @record_count(id) > 1)
   }
 
   for _, edit found in @households { found.clear_before(first_kept) }
 
-  // A merge is kept even with no visits, or a family that came back would have a limit per record.
+  // A merge lasts even with no visits, or a family that came back would have a limit per record.
   @households.retain((_, found) => not found.history.visits.is_empty() or found.records.size > 1)
 }
 
 // Removes a record's household, with all of its records.
-pub fn Households.forget(edit self, id: HouseholdId) {
-  spec kept = (old self).kept_id(id)
+pub fn Households.forget(edit self, id: RecordId) {
+  spec filing_id = (old self).filing_id(id)
 
-  claim every other: HouseholdId {
-    @mentions(other) == ((old self).mentions(other) and (old self).kept_id(other) != kept)
+  claim every other: RecordId {
+    @mentions(other) == ((old self).mentions(other) and (old self).filing_id(other) != filing_id)
   }
 
-  claim every other: HouseholdId {
-    if (old self).kept_id(other) != kept {
-      @kept_id(other) == (old self).kept_id(other)
+  claim every other: RecordId {
+    if (old self).filing_id(other) != filing_id {
+      @filing_id(other) == (old self).filing_id(other)
         and @visits(other) == (old self).visits(other)
         and every visit: Visit { @owns(other, visit) == (old self).owns(other, visit) }
     }
   }
 
-  forgotten = @households.swap_remove(@kept_id(id)) else return
+  forgotten = @households.swap_remove(@filing_id(id)) else return
   for record, _ in forgotten.records { @merged_into.swap_remove(record) }
 }
 
-pub fn Households.merge(edit self, one: HouseholdId, other: HouseholdId) {
-  spec first = (old self).kept_id(one)
-  spec second = (old self).kept_id(other)
+pub fn Households.merge(edit self, one: RecordId, other: RecordId) {
+  spec first = (old self).filing_id(one)
+  spec second = (old self).filing_id(other)
 
-  claim every id: HouseholdId {
-    @kept_id(id) == if (old self).kept_id(id) == second { first } else { (old self).kept_id(id) }
+  claim every id: RecordId {
+    @filing_id(id)
+      == if (old self).filing_id(id) == second { first } else { (old self).filing_id(id) }
   }
 
-  claim every id: HouseholdId {
-    if @kept_id(id) != first { @visits(id) == (old self).visits(id) }
+  claim every id: RecordId {
+    if @filing_id(id) != first { @visits(id) == (old self).visits(id) }
   }
 
   claim every visit: Visit {
@@ -195,61 +196,59 @@ pub fn Households.merge(edit self, one: HouseholdId, other: HouseholdId) {
       == ((old self).visits(one).has(visit) or (old self).visits(other).has(visit))
   }
 
-  claim every id: HouseholdId, visit: Visit { @owns(id, visit) == (old self).owns(id, visit) }
+  claim every id: RecordId, visit: Visit { @owns(id, visit) == (old self).owns(id, visit) }
 
-  kept = @kept_id(one)
-  retired = @kept_id(other)
-  if kept == retired { return }
+  filing_id = @filing_id(one)
+  moved_filing_id = @filing_id(other)
+  if filing_id == moved_filing_id { return }
 
-  var moved = @households.swap_remove(retired) else Household.new()
-  moved.list_record(retired)
-  edit joined = @households.get_or_insert(kept, Household.new())
-  joined.list_record(kept)
+  var moved = @households.swap_remove(moved_filing_id) else Household.new()
+  moved.list_record(moved_filing_id)
+  edit joined = @households.get_or_insert(filing_id, Household.new())
+  joined.list_record(filing_id)
   joined.absorb(moved)
-  redirect(edit @merged_into, retired, kept)
+  redirect(edit @merged_into, moved_filing_id, filing_id)
 }
 
 // Makes a record a household by itself. Returns false if it already was.
-pub fn Households.separate(edit self, id: HouseholdId) -> Bool {
+pub fn Households.separate(edit self, id: RecordId) -> Bool {
   claim result == ((old self).record_count(id) > 1)
   claim if not result { identical(self, old self) }
-  claim every one: HouseholdId, other: HouseholdId {
-    (@kept_id(one) == @kept_id(other))
-      == ((old self).kept_id(one) == (old self).kept_id(other) and (one == id) == (other == id))
+  claim every one: RecordId, other: RecordId {
+    (@filing_id(one) == @filing_id(other))
+      == ((old self).filing_id(one) == (old self).filing_id(other) and (one == id) == (other == id))
   }
 
-  claim every other: HouseholdId {
-    if (old self).kept_id(other) != (old self).kept_id(id) {
+  claim every other: RecordId {
+    if (old self).filing_id(other) != (old self).filing_id(id) {
       @visits(other) == (old self).visits(other)
     }
   }
 
-  claim every other: HouseholdId, visit: Visit {
-    @owns(other, visit) == (old self).owns(other, visit)
-  }
+  claim every other: RecordId, visit: Visit { @owns(other, visit) == (old self).owns(other, visit) }
 
-  kept = @kept_id(id)
-  found = @households.get(kept) else return false
+  filing_id = @filing_id(id)
+  found = @households.get(filing_id) else return false
 
-  // The household may be kept under the record that leaves, so the rest move to one that stays.
+  // The household may be filed under the record that leaves, so the rest move to one that stays.
   staying = found.records.keys().first_where(other => other != id) else return false
 
   // The household lists exactly the records that lead to it.
-  prove found.records.has(staying) and found.records.has(id) and found.records.has(kept)
-  prove every other: HouseholdId { found.records.has(other) == (@kept_id(other) == kept) }
+  prove found.records.has(staying) and found.records.has(id) and found.records.has(filing_id)
+  prove every other: RecordId { found.records.has(other) == (@filing_id(other) == filing_id) }
   spec members = found.records
 
   var rest = found
-  @households.swap_remove(kept)
+  @households.swap_remove(filing_id)
   @households[id] = rest.split_off(id)
   @households[staying] = rest
 
-  redirect(edit @merged_into, kept, staying)
+  redirect(edit @merged_into, filing_id, staying)
   @merged_into.swap_remove(staying)
   @merged_into.swap_remove(id)
 
   // The records that stay now lead to a household that lists just them, and no others have moved.
-  prove every other: HouseholdId {
+  prove every other: RecordId {
     @merged_into.get(other)
       == if other == id or other == staying {
         none
@@ -260,22 +259,22 @@ pub fn Households.separate(edit self, id: HouseholdId) -> Bool {
       }
   }
 
-  prove every other: HouseholdId {
+  prove every other: RecordId {
     if not members.has(other) {
       identical(@households.get(other), (old @households).get(other))
     }
   }
 
-  prove @households.get(staying) is some(stayed) and every other: HouseholdId {
+  prove @households.get(staying) is some(stayed) and every other: RecordId {
     stayed.records.has(other) == (other != id and members.has(other))
   }
 
   true
 }
 
-// Points all the records of the household that was kept under `from` at `to`.
-fn redirect(edit merged_into: Map<HouseholdId, HouseholdId>, from: HouseholdId, to: HouseholdId) {
-  claim every id: HouseholdId {
+// Points all the records of the household that was filed under `from` at `to`.
+fn redirect(edit merged_into: Map<RecordId, RecordId>, from: RecordId, to: RecordId) {
+  claim every id: RecordId {
     merged_into.get(id)
       == if id == from or (old merged_into).get(id) == from {
         to
@@ -292,38 +291,34 @@ fn redirect(edit merged_into: Map<HouseholdId, HouseholdId>, from: HouseholdId, 
 }
 
 // What saves held before they said whose visits a merged household's were.
-type HouseholdsV1 {
-  histories: Map<HouseholdId, History>,
-  merged_into: Map<HouseholdId, HouseholdId>,
-} where every _, kept in merged_into { not merged_into.has(kept) }
+type HouseholdsV1 { histories: Map<RecordId, History>, merged_into: Map<RecordId, RecordId> }
+  where every _, filing_id in merged_into { not merged_into.has(filing_id) }
 
 pub HouseholdsV1 is Bytes
 
 // Returns the same households, in which each record owns all of its household's visits.
 fn HouseholdsV1.with_shared_visits(self) -> Households {
   claim identical(result.merged_into, @merged_into)
-  claim every id: HouseholdId { result.visits(id) == @visits_under(result.kept_id(id)) }
-  claim every id: HouseholdId, visit: Visit {
-    result.owns(id, visit) == result.visits(id).has(visit)
-  }
+  claim every id: RecordId { result.visits(id) == @visits_under(result.filing_id(id)) }
+  claim every id: RecordId, visit: Visit { result.owns(id, visit) == result.visits(id).has(visit) }
 
-  var households = Map<HouseholdId, Household>()
+  var households = Map<RecordId, Household>()
   for id, history in @histories {
-    invariant every kept, found in households {
-      not @merged_into.has(kept)
+    invariant every filing_id, found in households {
+      not @merged_into.has(filing_id)
         and found.records.is_empty()
-        and found.history.visits == @visits_under(kept)
+        and found.history.visits == @visits_under(filing_id)
     }
 
-    invariant every kept, _ in @histories {
-      _rest.has(kept) or @merged_into.has(kept) or households.has(kept)
+    invariant every filing_id, _ in @histories {
+      _rest.has(filing_id) or @merged_into.has(filing_id) or households.has(filing_id)
     }
 
     // No version left a history under a merged id, or would have read one.
     if not @merged_into.has(id) { households[id] = Household.new(history) }
   }
 
-  for id, kept in @merged_into {
+  for id, filing_id in @merged_into {
     invariant every done, under in @merged_into {
       _rest.has(done)
         or (households.get(under) is some(found)
@@ -339,19 +334,19 @@ fn HouseholdsV1.with_shared_visits(self) -> Households {
 
     invariant every under, _ in @histories { @merged_into.has(under) or households.has(under) }
     invariant every under, found in households {
-      found.history.visits == @visits_under(under) and every record: HouseholdId, visit: Visit {
+      found.history.visits == @visits_under(under) and every record: RecordId, visit: Visit {
         found.owns(record, visit) == found.history.visits.has(visit)
       }
     }
 
-    edit merged = households.get_or_insert(kept, Household.new())
-    merged.list_record(kept)
+    edit merged = households.get_or_insert(filing_id, Household.new())
+    merged.list_record(filing_id)
     merged.list_record(id)
   }
 
   Households { households, merged_into: @merged_into }
 }
 
-spec fn HouseholdsV1.visits_under(self, kept: HouseholdId) -> [Visit] {
-  if @histories.get(kept) is some(found) { found.visits } else { [] }
+spec fn HouseholdsV1.visits_under(self, filing_id: RecordId) -> [Visit] {
+  if @histories.get(filing_id) is some(found) { found.visits } else { [] }
 }

@@ -14,9 +14,10 @@ import ./cipher
 import ./details
 import ./history { count_in_window, is_in_window, window_starts_before }
 import ./households { Households }
-import ./token as tokens { HouseholdId, Issuer, household_id, is_made_under, stands_for }
+import ./token as tokens { RecordId, Issuer, record_id, is_made_under, stands_for }
 
-// Stands for a household. It can be copied and passed around, but not opened, printed or compared.
+// Stands for a record, and through it for a household, which is one record or several that were
+// merged. It can be copied and passed around, but not opened, printed or compared.
 pub type Token = tokens.Token
 
 pub type BlankName = tokens.BlankName
@@ -53,7 +54,7 @@ RestoreError is Shown {
   }
 }
 
-// The seal keeps the secret key and the households' derived keys out of debugging output.
+// The seal keeps the secret key and the records' derived keys out of debugging output.
 sealed Private
 
 // The visits to all of a coalition's pantries. Its methods require tokens that were made under its
@@ -77,7 +78,7 @@ pub fn Coalition.new(key: [u8; 16], limit: Limit) -> Coalition {
   // No records have been merged yet.
   claim every one: Token, other: Token {
     if result.accepts(one) and result.accepts(other) {
-      result.is_same_household(one, other) == (household_id(one) == household_id(other))
+      result.is_same_household(one, other) == (record_id(one) == record_id(other))
     }
   }
 
@@ -88,7 +89,7 @@ fn Coalition.of(key: [u8; 16], limit: Limit, take known: Households) -> Coalitio
   Coalition { limit, key: Private(key), issuer: Issuer.new(key), households: Private(known) }
 }
 
-// Returns a household's token. Case doesn't matter, and any run of spaces, periods and commas is
+// Returns a record's token. Case doesn't matter, and any run of spaces, periods and commas is
 // one break. A break counts unless it's between two lone letters, so "P.O." is "PO", but "Mc
 // Donald" isn't "McDonald". The address may be blank. The details aren't kept.
 pub fn Coalition.token(self, name: Str, address: Str) -> Token fails BlankName {
@@ -112,10 +113,10 @@ pub fn Coalition.accepts(self, token: Token) -> Bool {
 pub fn Coalition.is_same_household(self, one: Token, other: Token) -> Bool {
   require @accepts(one) and @accepts(other)
   claim if result { @visits(one) == @visits(other) }
-  claim if household_id(one) == household_id(other) { result }
+  claim if record_id(one) == record_id(other) { result }
 
   all = reveal @households
-  all.kept_id(household_id(one)) == all.kept_id(household_id(other))
+  all.filing_id(record_id(one)) == all.filing_id(record_id(other))
 }
 
 // Returns all of a household's recorded visits, in no particular order.
@@ -123,7 +124,7 @@ pub fn Coalition.visits(self, token: Token) -> [Visit] {
   require @accepts(token)
   claim history.has_no_repeats(result)
 
-  (reveal @households).visits(household_id(token))
+  (reveal @households).visits(record_id(token))
 }
 
 // Returns the visits that belong to this token's record, in no particular order. A visit belongs to
@@ -133,7 +134,7 @@ pub fn Coalition.own_visits(self, token: Token) -> List<Visit> {
   claim history.has_no_repeats(result)
   claim every visit: Visit { result.has(visit) == @owns(token, visit) }
 
-  @visits(token).filter(visit => (reveal @households).owns(household_id(token), visit))
+  @visits(token).filter(visit => (reveal @households).owns(record_id(token), visit))
 }
 
 // Returns how many records a household has, counting this token's and any with no visits.
@@ -141,9 +142,9 @@ pub fn Coalition.record_count(self, token: Token) -> Size {
   require @accepts(token)
 
   // These are distinct, and are the ids of all the household's records and no others.
-  claim result == opened(@households).record_ids(household_id(token)).size
+  claim result == opened(@households).record_ids(record_id(token)).size
 
-  (reveal @households).record_count(household_id(token))
+  (reveal @households).record_count(record_id(token))
 }
 
 // Whether one more visit would keep the household within the limit, in the thirty days that end
@@ -196,7 +197,7 @@ pub fn Coalition.record(edit self, token: Token, pantry: PantryId, date: Date) -
   visit = Visit { date, pantry }
   if @visits(token).has(visit) { return :already_recorded }
   if not @is_allowed(token, date) { return :over_limit }
-  (reveal @households).add(household_id(token), visit)
+  (reveal @households).add(record_id(token), visit)
   :recorded
 }
 
@@ -228,7 +229,7 @@ pub fn Coalition.withdraw(edit self, token: Token, pantry: PantryId, date: Date)
 
   visit = Visit { date, pantry }
   if not @visits(token).has(visit) { return :no_such_visit }
-  (reveal @households).remove(household_id(token), visit)
+  (reveal @households).remove(record_id(token), visit)
   :withdrawn
 }
 
@@ -301,9 +302,9 @@ pub fn Coalition.correct(
   needs_room = not is_repeated and not (is_same and wrong_date == right_date)
   if needs_room and count_in_window(remaining, right_date) >= @limit { return :over_limit }
 
-  (reveal @households).remove(household_id(wrong_token), wrong)
+  (reveal @households).remove(record_id(wrong_token), wrong)
   if is_repeated { return :already_recorded }
-  (reveal @households).add(household_id(right_token), right)
+  (reveal @households).add(record_id(right_token), right)
   :corrected
 }
 
@@ -337,7 +338,7 @@ pub fn Coalition.merge(edit self, one: Token, other: Token) {
   claim every token: Token, visit: Visit { @owns(token, visit) == (old self).owns(token, visit) }
   claim @limit == old @limit and identical(@issuer, old @issuer)
 
-  (reveal @households).merge(household_id(one), household_id(other))
+  (reveal @households).merge(record_id(one), record_id(other))
 }
 
 // Makes a record a household by itself, with its own visits. The other records stay one household,
@@ -366,7 +367,7 @@ pub fn Coalition.separate(edit self, token: Token) -> Separation {
 
   claim @limit == old @limit and identical(@issuer, old @issuer)
 
-  if (reveal @households).separate(household_id(token)) { :separated } else { :not_merged }
+  if (reveal @households).separate(record_id(token)) { :separated } else { :not_merged }
 }
 
 // Removes every household's visits from before `first_kept`, for good. It refuses if that day is
@@ -395,7 +396,7 @@ pub fn Coalition.clear_old_visits(edit self, today: Date, first_kept: Date) -> C
   // A record is remembered only for its household's visits, or for a merge.
   claim every token: Token {
     if result is :cleared(_) and @accepts(token) {
-      opened(@households).mentions(household_id(token))
+      opened(@households).mentions(record_id(token))
         == (not @visits(token).is_empty() or @record_count(token) > 1)
     }
   }
@@ -438,8 +439,8 @@ pub fn Coalition.forget(edit self, token: Token) -> Forgetting {
   // They're no longer remembered, and all other records are as they were.
   claim every other: Token {
     if result == :forgotten and @accepts(other) {
-      opened(@households).mentions(household_id(other))
-        == (opened(old @households).mentions(household_id(other))
+      opened(@households).mentions(record_id(other))
+        == (opened(old @households).mentions(record_id(other))
           and not (old self).is_same_household(other, token))
     }
   }
@@ -447,7 +448,7 @@ pub fn Coalition.forget(edit self, token: Token) -> Forgetting {
   claim @limit == old @limit and identical(@issuer, old @issuer)
 
   if not @visits(token).is_empty() { return :has_visits }
-  (reveal @households).forget(household_id(token))
+  (reveal @households).forget(record_id(token))
   :forgotten
 }
 
@@ -491,11 +492,11 @@ spec fn Coalition.is_either(self, token: Token, one: Token, other: Token) -> Boo
 
 // Whether a visit belongs to this token's record, as `own_visits` shows it.
 internal spec fn Coalition.owns(self, token: Token, visit: Visit) -> Bool {
-  opened(@households).owns(household_id(token), visit)
+  opened(@households).owns(record_id(token), visit)
 }
 
 internal spec fn is_same_record(one: Token, other: Token) -> Bool {
-  household_id(one) == household_id(other)
+  record_id(one) == record_id(other)
 }
 
 // What a household's visits would be, once the household of `named` had withdrawn a mistake.
@@ -523,8 +524,8 @@ spec fn Coalition.owns_without(
 }
 
 spec fn has_same_merges(after: Coalition, before: Coalition) -> Bool {
-  every id: HouseholdId {
-    opened(after.households).kept_id(id) == opened(before.households).kept_id(id)
+  every id: RecordId {
+    opened(after.households).filing_id(id) == opened(before.households).filing_id(id)
   }
 }
 
@@ -537,7 +538,7 @@ internal proof fn visits_are_owned(coalition: Coalition, token: Token, visit: Vi
       and coalition.owns(record, visit)
   }
 
-  owner = tokens.with_id(token, opened(coalition.households).owner(household_id(token), visit))
+  owner = tokens.with_id(token, opened(coalition.households).owner(record_id(token), visit))
   prove coalition.accepts(owner) and coalition.is_same_household(owner, token)
   prove coalition.owns(owner, visit) == coalition.visits(token).has(visit)
 }

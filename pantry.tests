@@ -206,7 +206,7 @@ test "the error for an empty save says what may be wrong" {
 
 test "a save doesn't show a derived key" {
   coalition = coalition_with_a_merge()
-  derived = u64(household_id(coalition.token(each("Ann Lee", "Annie Lee"), "12 Elm St")))
+  derived = u64(record_id(coalition.token(each("Ann Lee", "Annie Lee"), "12 Elm St")))
   expect bytes.encode(reveal coalition.households).contains(derived.le_bytes())
   expect not coalition.save().contains(derived.le_bytes())
 }

@@ -9,7 +9,7 @@ import ./households { copies_agree }
 import ./pantry {
   Clearing, Coalition, Correction, Limit, PantryId, Token, Visit, is_same_record, visits_are_owned,
 }
-import ./token as tokens { household_id, is_made_under }
+import ./token as tokens { record_id, is_made_under }
 
 pub data Entry { token: Token, pantry: PantryId, date: Date }
 
@@ -231,8 +231,8 @@ pub proof fn restart_loses_nothing(
   claim if before.accepts(one) { after.record_count(one) == before.record_count(one) }
   claim every visit: Visit { after.owns(one, visit) == before.owns(one, visit) }
 
-  copies_agree(before.all_households(), household_id(one))
-  copies_agree(before.all_households(), household_id(other))
+  copies_agree(before.all_households(), record_id(one))
+  copies_agree(before.all_households(), record_id(other))
 }
 
 // A household that has stayed away for the last thirty days is never turned away.

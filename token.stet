@@ -1,4 +1,5 @@
-// Tokens, which stand for households without saying who they are.
+// Tokens, which stand for records without saying whose they are. A record is one name and address,
+// in all the spellings that are alike, and a household is one record or several that were merged.
 
 import siphash
 import ./details
@@ -7,10 +8,10 @@ import ./details
 // that it may cross, since a host in another language could look inside.
 sealed Opaque
 
-pub type Token { household: Opaque<HouseholdId>, key_fingerprint: Opaque<u64> }
+pub type Token { record: Opaque<RecordId>, key_fingerprint: Opaque<u64> }
 
-// The key that's derived from a household's details. It must never leave the package.
-pub type HouseholdId = distinct u64
+// The key that's derived from a record's details. It must never leave the package.
+pub type RecordId = distinct u64
 
 // Makes tokens under the coalition's secret key.
 pub type Issuer { key: Opaque<[u8; 16]>, key_fingerprint: Opaque<u64> }
@@ -25,7 +26,7 @@ BlankName is Shown {
 pub fn Issuer.new(key: [u8; 16]) -> Issuer {
   claim result.has_key(key)
 
-  // No household's standard form is empty, so this isn't the hash of anyone's details.
+  // No record's standard form is empty, so this isn't the hash of anyone's details.
   Issuer { key: Opaque(key), key_fingerprint: Opaque(siphash.siphash(key, [])) }
 }
 
@@ -33,8 +34,8 @@ pub fn Issuer.issue(self, name: Str, address: Str) -> Token fails BlankName {
   claim if succeeds { @accepts(result) }
 
   standard = details.standard_form(name, address) else fail BlankName {}
-  household = HouseholdId(siphash.siphash(reveal @key, standard))
-  Token { household: Opaque(household), key_fingerprint: @key_fingerprint }
+  id = RecordId(siphash.siphash(reveal @key, standard))
+  Token { record: Opaque(id), key_fingerprint: @key_fingerprint }
 }
 
 // Whether a token was made under this key.
@@ -43,15 +44,15 @@ pub fn Issuer.accepts(self, token: Token) -> Bool {
 }
 
 // This isn't a method, because the package's users could call a method on their tokens.
-pub fn household_id(token: Token) -> HouseholdId {
-  claim result == opened(token.household)
+pub fn record_id(token: Token) -> RecordId {
+  claim result == opened(token.record)
 
-  reveal token.household
+  reveal token.record
 }
 
 // A token is its two hashes and nothing more, so it has no room for a name or an address.
 pub proof fn token_holds_only_hashes(one: Token, other: Token) {
-  require opened(one.household) == opened(other.household)
+  require opened(one.record) == opened(other.record)
   require opened(one.key_fingerprint) == opened(other.key_fingerprint)
   claim identical(one, other)
 }
@@ -65,15 +66,13 @@ pub spec fn is_made_under(token: Token, key: [u8; 16]) -> Bool {
 
 // Whether a token holds the hash of all of a standard form, under this key.
 pub spec fn stands_for(token: Token, key: [u8; 16], standard: [u8]) -> Bool {
-  is_made_under(token, key) and u64(opened(token.household)) == keyed_hash(key, standard)
+  is_made_under(token, key) and u64(opened(token.record)) == keyed_hash(key, standard)
 }
 
 // The token that the same coalition gives to another record.
-pub spec fn with_id(token: Token, id: HouseholdId) -> Token {
-  Token { ..token, household: Opaque(id) }
-}
+pub spec fn with_id(token: Token, id: RecordId) -> Token { Token { ..token, record: Opaque(id) } }
 
-// Earlier saves are filed under SipHash-2-4, so no other hash would find their households.
+// Earlier saves are filed under SipHash-2-4, so no other hash would find their records.
 spec fn keyed_hash(key: [u8; 16], input: [u8]) -> u64 { siphash.siphash_spec(key, input, 2, 4) }
 
 // Claims call this, since they can't say `reveal` themselves.

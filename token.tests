@@ -1,12 +1,12 @@
 import ./helpers { key, other_key }
 
-fn id_of(issuer: Issuer, name: Str, address: Str) -> HouseholdId {
-  household_id(issuer.issue(name, address))
+fn id_of(issuer: Issuer, name: Str, address: Str) -> RecordId {
+  record_id(issuer.issue(name, address))
 }
 
 // The number comes from a separate SipHash-2-4 of "ann lee", a line break and "12 elm st".
 test "a token holds the keyed hash of the standard spelling" {
-  expect id_of(Issuer.new(key), "Ann  LEE", "12 Elm St.") == HouseholdId(0x462245351a5f7ac8)
+  expect id_of(Issuer.new(key), "Ann  LEE", "12 Elm St.") == RecordId(0x462245351a5f7ac8)
 }
 
 test "another name, address or key gives another token" {

@@ -50,11 +50,11 @@ for value in ann coalition; do
   refused unmet-trait 'import json' "_ = json.encode($value)"
 done
 
-for field in ann.household ann.key_fingerprint coalition.key coalition.issuer coalition.households; do
+for field in ann.record ann.key_fingerprint coalition.key coalition.issuer coalition.households; do
   refused private-field '' "_ = $field"
 done
 
-refused not-listed 'import food/pantry/token' '_ = token.household_id(ann)'
+refused not-listed 'import food/pantry/token' '_ = token.record_id(ann)'
 
 # Whoever provides a port might be written in another language, where a seal hides nothing.
 refused not-yours 'port Outside { send(token: pantry.Token) }' 'Outside.send(ann)'
