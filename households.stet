@@ -1,8 +1,10 @@
 // Every household, and which records have been merged.
 
+part households_v1
+
 import bytes { Bytes }
 import time { Date }
-import ./history { History, Visit }
+import ./history { Visit }
 import ./household { Household }
 import ./token { RecordId }
 
@@ -288,65 +290,4 @@ fn redirect(edit merged_into: Map<RecordId, RecordId>, from: RecordId, to: Recor
   }
 
   merged_into[from] = to
-}
-
-// What saves held before they said whose visits a merged household's were.
-type HouseholdsV1 { histories: Map<RecordId, History>, merged_into: Map<RecordId, RecordId> }
-  where every _, filing_id in merged_into { not merged_into.has(filing_id) }
-
-pub HouseholdsV1 is Bytes
-
-// Returns the same households, in which each record owns all of its household's visits.
-fn HouseholdsV1.with_shared_visits(self) -> Households {
-  claim identical(result.merged_into, @merged_into)
-  claim every id: RecordId { result.visits(id) == @visits_under(result.filing_id(id)) }
-  claim every id: RecordId, visit: Visit { result.owns(id, visit) == result.visits(id).has(visit) }
-
-  var households = Map<RecordId, Household>()
-  for id, history in @histories {
-    invariant every filing_id, found in households {
-      not @merged_into.has(filing_id)
-        and found.records.is_empty()
-        and found.history.visits == @visits_under(filing_id)
-    }
-
-    invariant every filing_id, _ in @histories {
-      _rest.has(filing_id) or @merged_into.has(filing_id) or households.has(filing_id)
-    }
-
-    // No version left a history under a merged id, or would have read one.
-    if not @merged_into.has(id) { households[id] = Household.new(history) }
-  }
-
-  for id, filing_id in @merged_into {
-    invariant every done, under in @merged_into {
-      _rest.has(done)
-        or (households.get(under) is some(found)
-          and found.records.has(done)
-          and found.records.has(under))
-    }
-
-    invariant every under, found in households {
-      not @merged_into.has(under) and every listed, _ in found.records {
-        listed == under or @merged_into.get(listed) == under
-      }
-    }
-
-    invariant every under, _ in @histories { @merged_into.has(under) or households.has(under) }
-    invariant every under, found in households {
-      found.history.visits == @visits_under(under) and every record: RecordId, visit: Visit {
-        found.owns(record, visit) == found.history.visits.has(visit)
-      }
-    }
-
-    edit merged = households.get_or_insert(filing_id, Household.new())
-    merged.list_record(filing_id)
-    merged.list_record(id)
-  }
-
-  Households { households, merged_into: @merged_into }
-}
-
-spec fn HouseholdsV1.visits_under(self, filing_id: RecordId) -> [Visit] {
-  if @histories.get(filing_id) is some(found) { found.visits } else { [] }
 }
