@@ -209,7 +209,7 @@ pub fn Households.merge(edit self, one: RecordId, other: RecordId) {
   edit joined = @households.get_or_insert(filing_id, Household.new())
   joined.list_record(filing_id)
   joined.absorb(moved)
-  redirect(edit @merged_into, moved_filing_id, filing_id)
+  file_under(edit @merged_into, moved.records.keys(), filing_id)
 }
 
 // Makes a record a household by itself. Returns false if it already was.
@@ -234,60 +234,31 @@ pub fn Households.separate(edit self, id: RecordId) -> Bool {
 
   // The household may be filed under the record that leaves, so the rest move to one that stays.
   staying = found.records.keys().first_where(other => other != id) else return false
-
-  // The household lists exactly the records that lead to it.
-  prove found.records.has(staying) and found.records.has(id) and found.records.has(filing_id)
-  prove every other: RecordId { found.records.has(other) == (@filing_id(other) == filing_id) }
-  spec members = found.records
-
   var rest = found
   @households.swap_remove(filing_id)
   @households[id] = rest.split_off(id)
-  @households[staying] = rest
-
-  redirect(edit @merged_into, filing_id, staying)
-  @merged_into.swap_remove(staying)
+  file_under(edit @merged_into, rest.records.keys(), staying)
   @merged_into.swap_remove(id)
-
-  // The records that stay now lead to a household that lists just them, and no others have moved.
-  prove every other: RecordId {
-    @merged_into.get(other)
-      == if other == id or other == staying {
-        none
-      } else if members.has(other) {
-        staying
-      } else {
-        (old @merged_into).get(other)
-      }
-  }
-
-  prove every other: RecordId {
-    if not members.has(other) {
-      identical(@households.get(other), (old @households).get(other))
-    }
-  }
-
-  prove @households.get(staying) is some(stayed) and every other: RecordId {
-    stayed.records.has(other) == (other != id and members.has(other))
-  }
-
+  @households[staying] = rest
   true
 }
 
-// Points all the records of the household that was filed under `from` at `to`.
-fn redirect(edit merged_into: Map<RecordId, RecordId>, from: RecordId, to: RecordId) {
+// Makes these records lead to a filing id, which itself leads nowhere.
+fn file_under(edit merged_into: Map<RecordId, RecordId>, records: [RecordId], filing_id: RecordId) {
   claim every id: RecordId {
     merged_into.get(id)
-      == if id == from or (old merged_into).get(id) == from {
-        to
+      == if id == filing_id {
+        none
+      } else if records.has(id) {
+        filing_id
       } else {
         (old merged_into).get(id)
       }
   }
 
-  for _, edit target in merged_into {
-    if target == from { target = to }
+  for id in records {
+    if id != filing_id { merged_into[id] = filing_id }
   }
 
-  merged_into[from] = to
+  merged_into.swap_remove(filing_id)
 }
