@@ -1,6 +1,6 @@
 // Every household, and which records have been merged.
 
-part households_v1
+part households_v1, proofs/households
 
 import bytes { Bytes }
 import time { Date }
@@ -14,16 +14,16 @@ pub type Households { households: Map<RecordId, Household>, merged_into: Map<Rec
   // There are no chains of merges, so one lookup finds a record's household.
   claim every _, filing_id in @merged_into { not @merged_into.has(filing_id) }
 
-  // A merged household lists all of its records, and no others.
+  // A household has all the records that lead to it, and no others.
   claim every id, filing_id in @merged_into {
     @households.get(filing_id) is some(found)
-      and found.records.has(id)
-      and found.records.has(filing_id)
+      and found.has_record(filing_id, id)
+      and found.has_record(filing_id, filing_id)
   }
   claim every filing_id, _ in @households { not @merged_into.has(filing_id) }
   // allow(slow-guard): this looks at each record once
   claim every filing_id, found in @households {
-    every id, _ in found.records { id == filing_id or @merged_into.get(id) == filing_id }
+    found.all_records(filing_id, id => id == filing_id or @merged_into.get(id) == filing_id)
   }
 
 pub Households is Bytes {
@@ -48,7 +48,7 @@ pub fn Households.owns(self, id: RecordId, visit: Visit) -> Bool {
 pub fn Households.record_count(self, id: RecordId) -> Size {
   claim result == @record_ids(id).size
 
-  if @households.get(@filing_id(id)) is some(found) { max(found.records.size, 1) } else { 1 }
+  if @households.get(@filing_id(id)) is some(found) { found.record_count() } else { 1 }
 }
 
 // The ids of a household's records, once each.
@@ -56,8 +56,8 @@ pub spec fn Households.record_ids(self, id: RecordId) -> [RecordId] {
   claim result.all_distinct(other => other)
   claim every other: RecordId { result.has(other) == (@filing_id(other) == @filing_id(id)) }
 
-  if @households.get(@filing_id(id)) is some(found) and not found.records.is_empty() {
-    found.records.keys()
+  if @households.get(@filing_id(id)) is some(found) {
+    found.record_ids(@filing_id(id))
   } else {
     [id]
   }
@@ -156,28 +156,36 @@ pub fn Households.clear_before(edit self, first_kept: Date) {
 
   for _, edit found in @households { found.clear_before(first_kept) }
 
+  // Only a household with no visits is dropped below, and its records own none.
+  prove every id: RecordId, visit: Visit {
+    if @owns(id, visit) { @visits(id).has(visit) }
+  }
+
   // A merge lasts even with no visits, or a family that came back would have a limit per record.
-  @households.retain((_, found) => not found.history.visits.is_empty() or found.records.size > 1)
+  @households.retain((_, found) => not found.history.visits.is_empty() or found.is_merged())
 }
 
 // Removes a record's household, with all of its records.
 pub fn Households.forget(edit self, id: RecordId) {
-  spec filing_id = (old self).filing_id(id)
+  spec removed_filing_id = (old self).filing_id(id)
 
   claim every other: RecordId {
-    @mentions(other) == ((old self).mentions(other) and (old self).filing_id(other) != filing_id)
+    @mentions(other)
+      == ((old self).mentions(other) and (old self).filing_id(other) != removed_filing_id)
   }
 
   claim every other: RecordId {
-    if (old self).filing_id(other) != filing_id {
+    if (old self).filing_id(other) != removed_filing_id {
       @filing_id(other) == (old self).filing_id(other)
         and @visits(other) == (old self).visits(other)
         and every visit: Visit { @owns(other, visit) == (old self).owns(other, visit) }
     }
   }
 
-  forgotten = @households.swap_remove(@filing_id(id)) else return
-  for record, _ in forgotten.records { @merged_into.swap_remove(record) }
+  filing_id = @filing_id(id)
+  forgotten = @households.swap_remove(filing_id) else return
+  if not forgotten.is_merged() { return }
+  for record in forgotten.record_ids(filing_id) { @merged_into.swap_remove(record) }
 }
 
 pub fn Households.merge(edit self, one: RecordId, other: RecordId) {
@@ -204,12 +212,9 @@ pub fn Households.merge(edit self, one: RecordId, other: RecordId) {
   moved_filing_id = @filing_id(other)
   if filing_id == moved_filing_id { return }
 
-  var moved = @households.swap_remove(moved_filing_id) else Household.new()
-  moved.list_record(moved_filing_id)
-  edit joined = @households.get_or_insert(filing_id, Household.new())
-  joined.list_record(filing_id)
-  joined.absorb(moved)
-  file_under(edit @merged_into, moved.records.keys(), filing_id)
+  moved = @households.swap_remove(moved_filing_id) else Household.new()
+  file_under(edit @merged_into, moved.record_ids(moved_filing_id), filing_id)
+  @households.get_or_insert(filing_id, Household.new()).absorb(filing_id, moved, moved_filing_id)
 }
 
 // Makes a record a household by itself. Returns false if it already was.
@@ -229,17 +234,19 @@ pub fn Households.separate(edit self, id: RecordId) -> Bool {
 
   claim every other: RecordId, visit: Visit { @owns(other, visit) == (old self).owns(other, visit) }
 
+  // The household may be filed under the record that leaves, so the rest move to one that stays.
   filing_id = @filing_id(id)
   found = @households.get(filing_id) else return false
+  staying = found.other_record(id) else return false
 
-  // The household may be filed under the record that leaves, so the rest move to one that stays.
-  staying = found.records.keys().first_where(other => other != id) else return false
   var rest = found
   @households.swap_remove(filing_id)
   @households[id] = rest.split_off(id)
-  file_under(edit @merged_into, rest.records.keys(), staying)
+  file_under(edit @merged_into, rest.record_ids(staying), staying)
   @merged_into.swap_remove(id)
   @households[staying] = rest
+
+  prove is_refiled(self, old self, id, staying) by { has_records_that_lead_to_it(old self, id) }
   true
 }
 
@@ -256,7 +263,16 @@ fn file_under(edit merged_into: Map<RecordId, RecordId>, records: [RecordId], fi
       }
   }
 
-  for id in records {
+  for at, id in records {
+    invariant every other: RecordId {
+      merged_into.get(other)
+        == if other != filing_id and records[..at].has(other) {
+          filing_id
+        } else {
+          (old merged_into).get(other)
+        }
+    }
+
     if id != filing_id { merged_into[id] = filing_id }
   }
 

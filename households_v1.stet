@@ -20,7 +20,7 @@ fn HouseholdsV1.with_shared_visits(self) -> Households {
   for id, history in @histories {
     invariant every filing_id, found in households {
       not @merged_into.has(filing_id)
-        and found.records.is_empty()
+        and identical(found, Household.new(found.history))
         and found.history.visits == @visits_under(filing_id)
     }
 
@@ -33,29 +33,33 @@ fn HouseholdsV1.with_shared_visits(self) -> Households {
   }
 
   for id, filing_id in @merged_into {
-    invariant every done, under in @merged_into {
+    invariant every done, any_filing_id in @merged_into {
       _rest.has(done)
-        or (households.get(under) is some(found)
-          and found.records.has(done)
-          and found.records.has(under))
+        or (households.get(any_filing_id) is some(found)
+          and found.has_record(any_filing_id, done)
+          and found.has_record(any_filing_id, any_filing_id))
     }
 
-    invariant every under, found in households {
-      not @merged_into.has(under) and every listed, _ in found.records {
-        listed == under or @merged_into.get(listed) == under
+    invariant every any_filing_id, found in households {
+      not @merged_into.has(any_filing_id) and every record: RecordId {
+        if found.has_record(any_filing_id, record) {
+          record == any_filing_id or @merged_into.get(record) == any_filing_id
+        }
       }
     }
 
-    invariant every under, _ in @histories { @merged_into.has(under) or households.has(under) }
-    invariant every under, found in households {
-      found.history.visits == @visits_under(under) and every record: RecordId, visit: Visit {
-        found.owns(record, visit) == found.history.visits.has(visit)
-      }
+    invariant every any_filing_id, _ in @histories {
+      @merged_into.has(any_filing_id) or households.has(any_filing_id)
     }
 
-    edit merged = households.get_or_insert(filing_id, Household.new())
-    merged.list_record(filing_id)
-    merged.list_record(id)
+    invariant every any_filing_id, found in households {
+      found.history.visits == @visits_under(any_filing_id)
+        and every record: RecordId, visit: Visit {
+          found.owns(record, visit) == found.history.visits.has(visit)
+        }
+    }
+
+    households.get_or_insert(filing_id, Household.new()).share_with(filing_id, id)
   }
 
   Households { households, merged_into: @merged_into }
