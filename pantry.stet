@@ -153,7 +153,7 @@ pub fn Coalition.is_allowed(self, token: Token, date: Date) -> Bool {
   require @accepts(token)
   claim result == (@visits(token).count(visit => is_in_window(visit.date, date)) + 1 <= @limit)
 
-  count_in_window(@visits(token), date) < @limit
+  @has_room(@visits(token), date)
 }
 
 // Records a visit if it's allowed. It makes the check itself, because another pantry may have
@@ -293,19 +293,14 @@ pub fn Coalition.correct(
 
   wrong = Visit { date: wrong_date, pantry: wrong_pantry }
   right = Visit { date: right_date, pantry: right_pantry }
-  if not @visits(wrong_token).has(wrong) { return :no_such_visit }
 
   // This is decided first, since recording the wrong visit again wouldn't bring back its owners.
-  is_same = @is_same_household(wrong_token, right_token)
-  remaining = @visits(right_token).filter(visit => not (is_same and visit == wrong))
-  is_repeated = remaining.has(right)
-  needs_room = not is_repeated and not (is_same and wrong_date == right_date)
-  if needs_room and count_in_window(remaining, right_date) >= @limit { return :over_limit }
+  answer = @judge_correction(wrong_token, wrong, right_token, right)
+  if answer is :no_such_visit | :over_limit { return answer }
 
   (reveal @households).remove(record_id(wrong_token), wrong)
-  if is_repeated { return :already_recorded }
-  (reveal @households).add(record_id(right_token), right)
-  :corrected
+  if answer == :corrected { (reveal @households).add(record_id(right_token), right) }
+  answer
 }
 
 // Makes two records one household, whose history is the union of theirs. The tokens and details of
@@ -473,6 +468,34 @@ pub fn Coalition.restore(key: [u8; 16], limit: Limit, saved: [u8]) -> Coalition 
   plain = cipher.decrypt(key, saved) else fail RestoreError.wrong_key_or_damaged
   known = bytes.try_decode<Households>(plain) else fail RestoreError.unknown_format
   Coalition.of(key, limit, known)
+}
+
+// Whether one more visit on `date` would keep these within the limit, in the thirty days that end
+// with it.
+fn Coalition.has_room(self, visits: [Visit], date: Date) -> Bool {
+  count_in_window(visits, date) < @limit
+}
+
+// Returns the answer to a correction, without making it.
+fn Coalition.judge_correction(
+  self,
+  wrong_token: Token,
+  wrong: Visit,
+  right_token: Token,
+  right: Visit,
+) -> Correction {
+  require @accepts(wrong_token) and @accepts(right_token)
+
+  if not @visits(wrong_token).has(wrong) { return :no_such_visit }
+
+  is_same_household = @is_same_household(wrong_token, right_token)
+  remaining = @visits(right_token).filter(visit => not (is_same_household and visit == wrong))
+  if remaining.has(right) { return :already_recorded }
+
+  // A correction that keeps the household and the date adds no visit to any day, so needs no room.
+  if is_same_household and wrong.date == right.date { return :corrected }
+
+  if @has_room(remaining, right.date) { :corrected } else { :over_limit }
 }
 
 internal spec fn Coalition.has_key(self, key: [u8; 16]) -> Bool { opened(@key) == key }
