@@ -67,6 +67,7 @@ pub type Coalition {
 }
   // Tokens and saves use the same key.
   claim @issuer.has_key(opened(@key))
+  claim every method { has_same_limit_and_issuer(self, old self) }
 
 // The key has to be random and secret, since whoever has it can test guesses at who a household is.
 pub fn Coalition.new(key: [u8; 16], limit: Limit) -> Coalition {
@@ -78,7 +79,7 @@ pub fn Coalition.new(key: [u8; 16], limit: Limit) -> Coalition {
   // No records have been merged yet.
   claim every one: Token, other: Token {
     if result.accepts(one) and result.accepts(other) {
-      result.is_same_household(one, other) == (record_id(one) == record_id(other))
+      result.is_same_household(one, other) == is_same_record(one, other)
     }
   }
 
@@ -113,7 +114,7 @@ pub fn Coalition.accepts(self, token: Token) -> Bool {
 pub fn Coalition.is_same_household(self, one: Token, other: Token) -> Bool {
   require @accepts(one) and @accepts(other)
   claim if result { @visits(one) == @visits(other) }
-  claim if record_id(one) == record_id(other) { result }
+  claim if is_same_record(one, other) { result }
 
   all = reveal @households
   all.filing_id(record_id(one)) == all.filing_id(record_id(other))
@@ -179,12 +180,6 @@ pub fn Coalition.record(edit self, token: Token, pantry: PantryId, date: Date) -
     }
   }
 
-  claim every one: Token, other: Token {
-    if @accepts(one) and @accepts(other) {
-      @is_same_household(one, other) == (old self).is_same_household(one, other)
-    }
-  }
-
   // Only a recorded visit gets an owner, which is this token's record.
   claim every other: Token, visit: Visit {
     @owns(other, visit)
@@ -192,7 +187,7 @@ pub fn Coalition.record(edit self, token: Token, pantry: PantryId, date: Date) -
         or (result == :recorded and is_same_record(other, token) and visit == entry))
   }
 
-  claim @limit == old @limit and identical(@issuer, old @issuer)
+  claim has_same_merges(self, old self)
 
   visit = Visit { date, pantry }
   if @visits(token).has(visit) { return :already_recorded }
@@ -225,7 +220,6 @@ pub fn Coalition.withdraw(edit self, token: Token, pantry: PantryId, date: Date)
   }
 
   claim has_same_merges(self, old self)
-  claim @limit == old @limit and identical(@issuer, old @issuer)
 
   visit = Visit { date, pantry }
   if not @visits(token).has(visit) { return :no_such_visit }
@@ -289,7 +283,6 @@ pub fn Coalition.correct(
   }
 
   claim has_same_merges(self, old self)
-  claim @limit == old @limit and identical(@issuer, old @issuer)
 
   wrong = Visit { date: wrong_date, pantry: wrong_pantry }
   right = Visit { date: right_date, pantry: right_pantry }
@@ -331,7 +324,6 @@ pub fn Coalition.merge(edit self, one: Token, other: Token) {
   }
 
   claim every token: Token, visit: Visit { @owns(token, visit) == (old self).owns(token, visit) }
-  claim @limit == old @limit and identical(@issuer, old @issuer)
 
   (reveal @households).merge(record_id(one), record_id(other))
 }
@@ -359,8 +351,6 @@ pub fn Coalition.separate(edit self, token: Token) -> Separation {
       @visits(other) == (old self).visits(other)
     }
   }
-
-  claim @limit == old @limit and identical(@issuer, old @issuer)
 
   if (reveal @households).separate(record_id(token)) { :separated } else { :not_merged }
 }
@@ -397,7 +387,6 @@ pub fn Coalition.clear_old_visits(edit self, today: Date, first_kept: Date) -> C
   }
 
   claim has_same_merges(self, old self)
-  claim @limit == old @limit and identical(@issuer, old @issuer)
 
   if window_starts_before(today, first_kept) { return :too_recent }
   count = (reveal @households).count_before(first_kept)
@@ -439,8 +428,6 @@ pub fn Coalition.forget(edit self, token: Token) -> Forgetting {
           and not (old self).is_same_household(other, token))
     }
   }
-
-  claim @limit == old @limit and identical(@issuer, old @issuer)
 
   if not @visits(token).is_empty() { return :has_visits }
   (reveal @households).forget(record_id(token))
@@ -498,19 +485,10 @@ fn Coalition.judge_correction(
   if @has_room(remaining, right.date) { :corrected } else { :over_limit }
 }
 
-internal spec fn Coalition.has_key(self, key: [u8; 16]) -> Bool { opened(@key) == key }
+// The rest of this file is for claims and proofs. First come their words for records and visits.
 
-// Whether these bytes are all the visits and merges and nothing else, encrypted under the key.
-spec fn is_save_of(saved: [u8], key: [u8; 16], known: Households) -> Bool {
-  any plain: List<u8> {
-    bytes.spells(plain, known) and cipher.is_encryption(saved, key, plain)
-  }
-}
-
-spec fn Coalition.is_either(self, token: Token, one: Token, other: Token) -> Bool {
-  require @accepts(token) and @accepts(one) and @accepts(other)
-
-  @is_same_household(token, one) or @is_same_household(token, other)
+internal spec fn is_same_record(one: Token, other: Token) -> Bool {
+  record_id(one) == record_id(other)
 }
 
 // Whether a visit belongs to this token's record, as `own_visits` shows it.
@@ -518,8 +496,15 @@ internal spec fn Coalition.owns(self, token: Token, visit: Visit) -> Bool {
   opened(@households).owns(record_id(token), visit)
 }
 
-internal spec fn is_same_record(one: Token, other: Token) -> Bool {
-  record_id(one) == record_id(other)
+// Whether a token is of either of two households.
+spec fn Coalition.is_either(self, token: Token, one: Token, other: Token) -> Bool {
+  require @accepts(token) and @accepts(one) and @accepts(other)
+
+  @is_same_household(token, one) or @is_same_household(token, other)
+}
+
+spec fn is_union(all: [Visit], first: [Visit], second: [Visit]) -> Bool {
+  every visit: Visit { all.has(visit) == (first.has(visit) or second.has(visit)) }
 }
 
 // What a household's visits would be, once the household of `named` had withdrawn a mistake.
@@ -546,12 +531,6 @@ spec fn Coalition.owns_without(
   @owns(token, visit) and not (visit == mistake and @is_same_household(token, named))
 }
 
-spec fn has_same_merges(after: Coalition, before: Coalition) -> Bool {
-  every id: RecordId {
-    opened(after.households).filing_id(id) == opened(before.households).filing_id(id)
-  }
-}
-
 // A household has exactly the visits that belong to its records.
 internal proof fn visits_are_owned(coalition: Coalition, token: Token, visit: Visit) {
   require coalition.accepts(token)
@@ -566,11 +545,31 @@ internal proof fn visits_are_owned(coalition: Coalition, token: Token, visit: Vi
   prove coalition.owns(owner, visit) == coalition.visits(token).has(visit)
 }
 
-internal spec fn Coalition.all_households(self) -> Households { opened(@households) }
+// These say what a call leaves as it was.
 
-spec fn is_union(all: [Visit], first: [Visit], second: [Visit]) -> Bool {
-  every visit: Visit { all.has(visit) == (first.has(visit) or second.has(visit)) }
+spec fn has_same_limit_and_issuer(after: Coalition, before: Coalition) -> Bool {
+  after.limit == before.limit and identical(after.issuer, before.issuer)
 }
+
+spec fn has_same_merges(after: Coalition, before: Coalition) -> Bool {
+  every id: RecordId {
+    opened(after.households).filing_id(id) == opened(before.households).filing_id(id)
+  }
+}
+
+// These are about the key, saves and whatever else is sealed.
+
+internal spec fn Coalition.has_key(self, key: [u8; 16]) -> Bool { opened(@key) == key }
+
+// Whether these bytes are all the visits and merges and nothing else, encrypted under the key.
+spec fn is_save_of(saved: [u8], key: [u8; 16], known: Households) -> Bool {
+  any plain: List<u8> {
+    bytes.spells(plain, known) and cipher.is_encryption(saved, key, plain)
+  }
+}
+
+// The proof of a restart in proved.stet has to name the households, and can't see a private field.
+internal spec fn Coalition.all_households(self) -> Households { opened(@households) }
 
 // Claims call this, since they can't say `reveal` themselves.
 fn opened<T: Owned>(seal: Private<T>) -> read T { reveal seal }
