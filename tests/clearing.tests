@@ -1,8 +1,7 @@
 // Staff clear out old visits.
 
 import pantry { Clearing, Coalition }
-import /helpers { date, key, north }
-import /tests/records { enter, own_visits, three_records, visits, withdraw }
+import /helpers { date, enter, key, north, own_visits, restart_if, three_records, visits, withdraw }
 
 fn keep_from(edit coalition: Coalition, first_kept: Str) -> Clearing {
   coalition.clear_old_visits(date("2027-01-07"), date(first_kept))
@@ -53,7 +52,7 @@ test "a merged household with no visits left still has one limit when it comes b
   enter(edit coalition, a, ["2025-03-01@1"])
   coalition.merge(a, b)
   expect keep_from(edit coalition, "2026-01-07") == :cleared(1)
-  if each(true, false) { coalition = Coalition.restore(key, 1, coalition.save()) }
+  restart_if(each(false, true), edit coalition)
   expect visits(coalition, a) == [] and coalition.record_count(a) == 2
 
   enter(edit coalition, a, ["01-06@1"])
@@ -80,7 +79,7 @@ test "a shared visit is cleared once, and no restart or separation brings it bac
   expect keep_from(edit coalition, "2026-01-07") == :cleared(2)
   expect own_visits(coalition, a) == ["2026-12-20@1"]
 
-  if each(true, false) { coalition = Coalition.restore(key, 3, coalition.save()) }
+  restart_if(each(false, true), edit coalition)
   expect coalition.separate(b) == :separated
   expect visits(coalition, a) == ["2026-12-20@1"] and visits(coalition, b) == ["2026-12-28@2"]
 }

@@ -1,8 +1,7 @@
 // Staff have a household forgotten.
 
 import pantry { Coalition, Token }
-import /helpers { date, key, north }
-import /tests/records { enter, three_records, visits, withdraw }
+import /helpers { date, enter, key, north, restart_if, three_records, visits, withdraw }
 
 test "a merged family is forgotten by any of its tokens, and each record can then come alone" {
   var coalition = Coalition.new(key, 1)
@@ -18,7 +17,7 @@ test "a merged family is forgotten by any of its tokens, and each record can the
   expect coalition.forget(named) == :forgotten
   expect coalition.save().size == Coalition.new(key, 1).save().size
 
-  if each(true, false) { coalition = Coalition.restore(key, 1, coalition.save()) }
+  restart_if(each(false, true), edit coalition)
   for token in [a, b, c] {
     expect coalition.record_count(token) == 1
     enter(edit coalition, token, ["01-07@1"])

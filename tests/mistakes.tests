@@ -1,13 +1,8 @@
 // Staff put a mistaken visit or merge right.
 
 import pantry { Coalition, PantryId }
-import /helpers { date, key, north, south }
-import /tests/records { correct, enter, own_visits, three_records, visits, withdraw }
-
-fn restart_if(restarts: Bool, edit coalition: Coalition) {
-  if restarts {
-    coalition = Coalition.restore(key, coalition.limit, coalition.save())
-  }
+import /helpers {
+  correct, date, enter, key, north, own_visits, restart_if, south, three_records, visits, withdraw,
 }
 
 test "a visit belongs to the record that recorded it, and goes with it in a separation" {

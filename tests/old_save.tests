@@ -1,10 +1,13 @@
 // A save only holds hashes, so a change to how details are spelled could silently lose its visits.
 
 import codec
-import pantry { Coalition, PantryId, Visit }
+import pantry { Coalition, Limit, PantryId, Visit }
 import time
-import /helpers { date, key, north }
-import /tests/records { enter, own_visits, three_records, visits, withdraw }
+import /helpers { date, enter, key, north, own_visits, restart_if, three_records, visits, withdraw }
+
+fn restored(hex: Str, limit: Limit, saved_key: [u8; 16] = key) -> Coalition {
+  Coalition.restore(saved_key, limit, codec.from_hex(hex) else panic("the save is in hex"))
+}
 
 // The first version of the package wrote this, so don't make it again with a later one. Each of the
 // households below visited its own pantry on 2027-01-07, and the first was merged with Annie Lee.
@@ -16,8 +19,7 @@ const saved_hex =
     + "0f1fa1e823c335e77d25ca083f"
 
 test "an earlier save still finds its households" {
-  saved = codec.from_hex(saved_hex) else panic("the save is in hex")
-  coalition = Coalition.restore(key, 1, saved)
+  coalition = restored(saved_hex, 1)
   (name, address, place) = each(
     ("Ann Lee", "12 Elm St., Apt. 4", 0),
     ("Annie Lee", "12 Elm St", 0),
@@ -57,8 +59,7 @@ const apostrophe_hex =
     + "3350f8e4633cbc2e8691c63897abfc9fb8"
 
 test "an earlier save finds a household by any of the apostrophes" {
-  saved = codec.from_hex(apostrophe_hex) else panic("the save is in hex")
-  coalition = Coalition.restore(key, 1, saved)
+  coalition = restored(apostrophe_hex, 1)
   pat = coalition.token(each("Pat O’Brien", "Pat O'Brien", "Pat O´Brien"), "12 Elm St")
   expect coalition.visits(pat) == [Visit { date: date("2027-01-07"), pantry: north }]
   expect not coalition.is_allowed(pat, date("2027-01-08"))
@@ -73,12 +74,8 @@ const merges_hex =
     + "921d289c795943461146cc42d09eef255d15abaf7f1114ec22ff3a9d1273415f34ac4e82f1bbeb546c568b96"
     + "d302e7bb1298782c39"
 
-fn restored(hex: Str) -> Coalition {
-  Coalition.restore(key, 3, codec.from_hex(hex) else panic("the save is in hex"))
-}
-
 test "an earlier save keeps its merges, and its visits in their order" {
-  coalition = restored(merges_hex)
+  coalition = restored(merges_hex, 3)
   tokens = ["a", "b", "c", "d", "e", "f"].map(name => coalition.token(name, ""))
   (one, other) = (each(0..6), each(0..6))
   expect coalition.is_same_household(tokens[one], tokens[other]) == ((one < 4) == (other < 4))
@@ -87,8 +84,8 @@ test "an earlier save keeps its merges, and its visits in their order" {
 }
 
 test "each record of a household in an earlier save owns all of its visits" {
-  var coalition = restored(merges_hex)
-  if each(true, false) { coalition = Coalition.restore(key, 3, coalition.save()) }
+  var coalition = restored(merges_hex, 3)
+  restart_if(each(false, true), edit coalition)
   for at, name in ["a", "b", "c", "d", "e", "f"] {
     token = coalition.token(name, "")
     expect coalition.record_count(token) == if at < 4 { 4 } else { 2 }
@@ -103,7 +100,7 @@ const wrong_merge_hex =
     + "4d4388daec67874bc8deaf23552222cd89"
 
 test "a wrong merge in an earlier save is put right by separating and withdrawing" {
-  var coalition = restored(wrong_merge_hex)
+  var coalition = restored(wrong_merge_hex, 3)
   (a, b, c) = three_records()
   enter(edit coalition, b, ["01-10@1"])
   expect coalition.separate(b) == :separated
@@ -117,7 +114,7 @@ test "a wrong merge in an earlier save is put right by separating and withdrawin
 }
 
 test "an earlier save can be cleared" {
-  var coalition = restored(wrong_merge_hex)
+  var coalition = restored(wrong_merge_hex, 3)
   (a, b, c) = three_records()
   expect coalition.clear_old_visits(date("2027-03-01"), date("2027-01-05")) == :cleared(1)
   expect coalition.separate(b) == :separated
@@ -140,7 +137,7 @@ test "clearing all of a large earlier save leaves only its merges" {
 }
 
 test "a merged household in an earlier save can be forgotten, unless it has visits" {
-  var coalition = restored(merges_hex)
+  var coalition = restored(merges_hex, 3)
   tokens = ["a", "b", "c", "d", "e", "f"].map(name => coalition.token(name, ""))
   expect coalition.forget(tokens[each(0..4)]) == :has_visits
   expect coalition.forget(tokens[each(4..6)]) == :forgotten
@@ -150,7 +147,7 @@ test "a merged household in an earlier save can be forgotten, unless it has visi
 }
 
 test "a record that joins a household from an earlier save doesn't come to own its visits" {
-  var coalition = restored(wrong_merge_hex)
+  var coalition = restored(wrong_merge_hex, 3)
   (a, _, c) = three_records()
   if each(true, false) { coalition.merge(a, c) } else { coalition.merge(c, a) }
   expect coalition.separate(c) == :separated
@@ -168,8 +165,7 @@ const own_visits_hex =
     + "1f90cd3b089cf923b36d6deb8dc36dee640c6c8a001bb7e2749e308de3c62d84bd145bada57720de90"
 
 test "a save that says whose visits are whose keeps its owners, merges and separations" {
-  saved = codec.from_hex(own_visits_hex) else panic("the save is in hex")
-  var coalition = Coalition.restore([9; 16], 2, saved)
+  var coalition = restored(own_visits_hex, 2, saved_key: [9; 16])
   a = coalition.token("Ann Lee", "12 Elm St")
   b = coalition.token("Anne Lee", "12 Elm St")
   c = coalition.token("Ann Lee", "12 Elm Street")
