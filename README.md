@@ -45,7 +45,7 @@ fn main() {
 
 All the pantries have to use one `Coalition`. It can't be copied, but each `restore` makes another
 that counts by itself. A token can't be printed, stored or sent through a port, so a server takes
-the details with each request. The end of pantry.tests shows how tasks share a coalition, and
+the details with each request. tests/sharing.tests shows how tasks share a coalition, and
 demo/main.stet shows a merge.
 
 A visit that's entered late is judged only by the thirty days that end with it, so it can put a later

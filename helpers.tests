@@ -17,6 +17,14 @@ pub fn restart_if(restarts: Bool, edit coalition: Coalition) {
   }
 }
 
+pub fn coalition_with_a_merge() -> Coalition {
+  var coalition = Coalition.new(key, 1)
+  ann = coalition.token("Ann Lee", "12 Elm St")
+  coalition.merge(ann, coalition.token("Annie Lee", "12 Elm St"))
+  _ = coalition.record(ann, north, date("2027-01-07"))
+  coalition
+}
+
 // Three records that staff might mix up.
 pub fn three_records() -> (Token, Token, Token) {
   coalition = Coalition.new(key, 0)
