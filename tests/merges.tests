@@ -1,7 +1,7 @@
 // Staff merge two records of one household.
 
 import pantry { Coalition }
-import /helpers { date, key, north, south }
+import /helpers { date, enter, key, north, own_visits, south, three_records }
 
 test "a merge counts a same-day visit once at the same pantry, and twice at different ones" {
   var coalition = Coalition.new(key, 4)
@@ -43,4 +43,20 @@ test "merges add up, in any order, and repeating one changes nothing" {
   expect records.all(token => coalition.visits(token).size == 1)
   expect coalition.is_same_household(coalition.token("A", ""), coalition.token("D", ""))
   expect not coalition.is_same_household(records[0], coalition.token("e", ""))
+}
+
+test "a household's records are counted once each, with or without visits" {
+  var coalition = Coalition.new(key, 1)
+  (a, b, c) = three_records()
+  coalition.merge(a, a)
+  expect coalition.record_count(a) == 1 and own_visits(coalition, a) == []
+
+  coalition.merge(a, b)
+  coalition.merge(b, a)
+  enter(edit coalition, c, ["01-06@1"])
+  expect [a, b, c].map(token => coalition.record_count(token)) == [2, 2, 1]
+
+  coalition.merge(c, b)
+  expect [a, b, c].map(token => coalition.record_count(token)) == [3, 3, 3]
+  expect [a, b, c].map(token => own_visits(coalition, token).size) == [0, 0, 1]
 }
