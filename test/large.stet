@@ -2,11 +2,10 @@
 // household of a thousand records, five years with clearings, and names of a million initials or
 // signs.
 
-import pantry { Coalition, PantryId }
+import pantry { Coalition, PantryId, Token }
 import time { Date }
 
 const key: [u8; 16] = [9; 16]
-const household_count = 100_000
 
 fn day(number: Int) -> Date {
   Date { year: 2027, month: 1, day: 1 }.plus_days(number) else panic("that's before the year 9999")
@@ -16,78 +15,145 @@ fn confirm(holds: Bool, what: Str) {
   if not holds { panic("expected that {what}") }
 }
 
+fn restart(edit coalition: Coalition) {
+  coalition = Coalition.restore(key, coalition.limit, coalition.save())
+}
+
+// A record, and the pantry that it always goes to.
+data Client { token: Token, pantry: PantryId }
+
+fn Client.new(coalition: Coalition, kind: Str, number: Int, pantry: Int) -> Client {
+  token = coalition.token("{kind} {number}", "{number} Main St")
+  Client { token, pantry: PantryId(pantry) }
+}
+
+data Pair { first: Client, second: Client }
+
+fn both(pairs: [Pair]) -> List<Client> { pairs.flat_map(pair => [pair.first, pair.second]) }
+
+// Staff rightly merge each pair of duplicates, who go to the same pantry. They wrongly merge each
+// pair of neighbors, who go to different ones, and later separate them.
+data City { singles: List<Client>, duplicates: List<Pair>, neighbors: List<Pair> }
+
+// Returns a city of 100,000 records.
+fn City.new(coalition: Coalition) -> City {
+  City {
+    singles: List.filled_by(80_000, n => Client.new(coalition, "Single", n, n % 3)),
+    duplicates: List.filled_by(5_000, n => Pair {
+      first: Client.new(coalition, "Original", n, n % 3),
+      second: Client.new(coalition, "Duplicate", n, n % 3),
+    }),
+    neighbors: List.filled_by(5_000, n => Pair {
+      first: Client.new(coalition, "Upstairs", n, n % 3),
+      second: Client.new(coalition, "Downstairs", n, (n + 1) % 3),
+    }),
+  }
+}
+
+fn City.everyone(self) -> List<Client> { @singles + both(@duplicates) + both(@neighbors) }
+
+// The records that are households by themselves, once the neighbors are separated.
+fn City.unmerged(self) -> List<Client> { @singles + both(@neighbors) }
+
 fn run_city() {
   var coalition = Coalition.new(key, 2)
-  tokens = List.filled_by(household_count, n => coalition.token("Household {n}", "{n} Main St"))
+  city = City.new(coalition)
+  record_city(edit coalition, city)
+  merge_pairs(edit coalition, city)
+  correct_over_limit(edit coalition, city)
+  put_mistakes_right(edit coalition, city)
+  clear_city(edit coalition, city)
+  forget_city(edit coalition, city)
+}
 
-  // Everyone comes every ten days, so every third try is refused.
+// Everyone comes every ten days, so every third try is refused, which leaves 24 visits each.
+fn record_city(edit coalition: Coalition, city: City) {
+  everyone = city.everyone()
   for round in 0..36 {
-    for n, token in tokens {
-      outcome = coalition.record(token, PantryId(n % 3), day(round * 10))
+    for client in everyone {
+      outcome = coalition.record(client.token, client.pantry, day(round * 10))
       confirm((outcome == :recorded) == (round % 3 != 2), "two tries in three are recorded")
     }
   }
+}
 
-  // Records 0 and 3 go to the same pantry, and records 5 and 6 don't.
-  for n in 0..household_count by 20 {
-    coalition.merge(tokens[n], tokens[n + 3])
-    coalition.merge(tokens[n + 5], tokens[n + 6])
+fn merge_pairs(edit coalition: Coalition, city: City) {
+  for pair in city.duplicates + city.neighbors {
+    coalition.merge(pair.first.token, pair.second.token)
   }
 
-  var restored = Coalition.restore(key, 2, coalition.save())
-  for n, token in tokens {
-    expected = if n % 20 is 5 | 6 { 48 } else { 24 }
-    confirm(restored.visits(token).size == expected, "each household has its own visits")
+  restart(edit coalition)
+  for client in city.singles + both(city.duplicates) {
+    confirm(coalition.visits(client.token).size == 24, "a visit to one pantry counts once")
   }
 
-  // Each merge of records 5 and 6 left its household over the limit.
-  for n in 0..household_count by 20 {
-    token = tokens[n + 5]
-    answer = restored.correct(token, PantryId((n + 5) % 3), day(30), token, PantryId(3), day(30))
+  for client in both(city.neighbors) {
+    confirm(coalition.visits(client.token).size == 48, "visits to two pantries both count")
+  }
+}
+
+// Merging the neighbors left their households over the limit.
+fn correct_over_limit(edit coalition: Coalition, city: City) {
+  for pair in city.neighbors {
+    Client { token, pantry } = pair.first
+    answer = coalition.correct(token, pantry, day(30), token, PantryId(3), day(30))
     confirm(answer == :corrected, "a pantry is put right over the limit")
-    confirm(restored.forget(token) == :has_visits, "a household with visits isn't forgotten")
+    confirm(coalition.forget(token) == :has_visits, "a household with visits isn't forgotten")
+  }
+}
+
+// Staff separate the neighbors, and then withdraw a visit of every household and correct another.
+fn put_mistakes_right(edit coalition: Coalition, city: City) {
+  for pair in city.neighbors {
+    confirm(coalition.separate(pair.first.token) == :separated, "a merged record is separated")
   }
 
-  // Staff undo half of the merges, and put two of every household's visits right.
-  for n in 0..household_count by 20 {
-    confirm(restored.separate(tokens[n + 5]) == :separated, "a merged record is separated")
-  }
-
-  for n, token in tokens {
-    if n % 20 == 3 { continue }  // Its household's visits were put right through record 0.
-    pantry = PantryId(n % 3)
-    confirm(restored.withdraw(token, pantry, day(0)) == :withdrawn, "a visit is withdrawn")
-    answer = restored.correct(token, pantry, day(10), token, pantry, day(9))
+  for client in city.unmerged() + city.duplicates.map(pair => pair.first) {
+    Client { token, pantry } = client
+    confirm(coalition.withdraw(token, pantry, day(0)) == :withdrawn, "a visit is withdrawn")
+    answer = coalition.correct(token, pantry, day(10), token, pantry, day(9))
     confirm(answer == :corrected, "a visit is corrected")
   }
 
-  restored = Coalition.restore(key, 2, restored.save())
-  for n, token in tokens {
-    confirm(restored.visits(token).size == 23, "each household has one visit fewer")
-    confirm(
-      restored.own_visits(token).size == if n % 20 == 3 { 22 } else { 23 },
-      "so has its record",
-    )
-    confirm(
-      restored.record_count(token) == if n % 20 is 0 | 3 { 2 } else { 1 },
-      "other merges last",
-    )
+  restart(edit coalition)
+  for client in city.unmerged() {
+    confirm_counts(coalition, client, visits: 23, own: 23, records: 1)
   }
 
-  // The 5,000 merged households had 23 visits each, like the rest.
-  answer = restored.clear_old_visits(day(730), day(365))
+  // The corrected visit belongs only to the record that it was corrected through.
+  for pair in city.duplicates {
+    confirm_counts(coalition, pair.first, visits: 23, own: 23, records: 2)
+    confirm_counts(coalition, pair.second, visits: 23, own: 22, records: 2)
+  }
+}
+
+// There are 95,000 households by now, with 23 visits each.
+fn clear_city(edit coalition: Coalition, city: City) {
+  answer = coalition.clear_old_visits(day(730), day(365))
   confirm(answer == :cleared(95_000 * 23), "a whole year is cleared")
-  restored = Coalition.restore(key, 2, restored.save())
-  for n, token in tokens {
-    confirm(restored.visits(token).is_empty(), "no visit is left")
-    confirm((restored.record_count(token) == 2) == (n % 20 is 0 | 3), "merges outlast the visits")
+
+  restart(edit coalition)
+  for client in city.unmerged() {
+    confirm_counts(coalition, client, visits: 0, own: 0, records: 1)
   }
 
-  for token in tokens {
-    confirm(restored.forget(token) == :forgotten, "a household is forgotten")
+  for client in both(city.duplicates) {
+    confirm_counts(coalition, client, visits: 0, own: 0, records: 2)
+  }
+}
+
+fn forget_city(edit coalition: Coalition, city: City) {
+  for client in city.everyone() {
+    confirm(coalition.forget(client.token) == :forgotten, "a household is forgotten")
   }
 
-  confirm(restored.save() == Coalition.new(key, 2).save(), "nothing is left of the city")
+  confirm(coalition.save() == Coalition.new(key, 2).save(), "nothing is left of the city")
+}
+
+fn confirm_counts(coalition: Coalition, client: Client, visits: Int, own: Int, records: Int) {
+  confirm(coalition.visits(client.token).size == visits, "a household has its visits")
+  confirm(coalition.own_visits(client.token).size == own, "a record has its own visits")
+  confirm(coalition.record_count(client.token) == records, "a household has its records")
 }
 
 // Each year, a fifth of the 20,000 households stop coming, and as many new ones start.
