@@ -236,11 +236,9 @@ pub fn Households.separate(edit self, id: RecordId) -> Bool {
 
   // The household may be filed under the record that leaves, so the rest move to one that stays.
   filing_id = @filing_id(id)
-  found = @households.get(filing_id) else return false
-  staying = found.other_record(id) else return false
+  staying = @households.get(filing_id)?.other_record(id) else return false
+  var rest = @households.swap_remove(filing_id) else return false
 
-  var rest = found
-  @households.swap_remove(filing_id)
   @households[id] = rest.split_off(id)
   file_under(edit @merged_into, rest.record_ids(staying), staying)
   @merged_into.swap_remove(id)
