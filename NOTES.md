@@ -55,14 +55,12 @@ None.
 
 ## Other rules
 - A repeated entry is answered `already_recorded`, even if the household is at the limit.
-- A household that a merge or a lower limit leaves over the limit keeps every visit, and waits until
-  enough have passed.
-- Any date is accepted, past or future, and the caller decides what day it is.
-- Namesakes at one address, or with none, share a record. Add something to the name, such as a year
-  of birth, to tell them apart.
-- Initials that spell a word are that word, so "A. L. Lee" and "Al Lee" at one address share a record.
-- Accents, hyphens and abbreviations count, so "Elm St" and "Elm Street" are two records until staff
-  merge them.
+- Correcting a visit to itself leaves it with the right token's record alone.
+- A separation is never refused for the limit, and the record may be merged again.
+- Merging two records that are already one household doesn't change whose visits are whose.
+- Forgetting a household that has never come answers `forgotten`. A forgotten record's token still
+  works.
+- A record whose visits were all withdrawn stays in a save, until a clearing or `forget` removes it.
 - A name of only a sign, such as "?", isn't blank.
 - A letter may be of any script, and includes its accents and vowel signs. One that stands for two
   characters, as ß does for ss and ŀ for l·, is a longer word and doesn't join.

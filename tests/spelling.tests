@@ -171,6 +171,18 @@ test "a break beside a longer word counts" {
   expect not is_same((one, address), (other, address))
 }
 
+test "the README's other pairs are two records" {
+  (one, other) = each(
+    ("王 小明", "王小明"),
+    ("Γιώργος", "ΓΙΩΡΓΟΣ"),
+    ("Ștefan", "Ştefan"),
+    ("عل\u{64a}", "عل\u{6cc}"),
+    ("Smith-Lee", "Smith\u{2011}Lee"),
+  )
+
+  expect not is_same((one, ""), (other, ""))
+}
+
 test "a break beside a digit counts" {
   (one, other) = each(
     ("1 2 Elm St", "12 Elm St"),
