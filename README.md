@@ -9,8 +9,8 @@ A *record* is one name and address, and an opaque *token* stands for it. A *hous
 or several that staff have merged. The limit counts the whole household's visits.
 
 ## An example
-In your program's folder, run `stet add PATH/TO/THIS/FOLDER food/pantry`. Put this in src/main.stet,
-and then run `stet run`.
+In your program's folder, run `stet add PATH/TO/THIS/FOLDER food/pantry`, which can take a minute the
+first time. Put this in src/main.stet, and then run `stet run`.
 
 ```stet
 import food/pantry { Coalition, PantryId }
